@@ -1,0 +1,22 @@
+# Notes
+
+## Open questions
+- **What are the real bytes of the maker's layout?** SPEC.md names the parts, but no magic, widths or byte order. The layout in README.md is our choice, so a real image will be rejected until src/layout.stet is matched to it.
+- **Does a hit in no section at all count?** Padding between sections belongs to no component, so such a hit counts for none. It's listed under a heading of its own.
+- **Should a component with no notice fail the run?** We take it as a finding and not an error, so the exit code is 0.
+- **Should case matter?** Markers match byte for byte, so "Copyright" doesn't find "COPYRIGHT". List both.
+
+## Rules that must always hold
+1. No notice is missed or made up: the hits are exactly those of scanning every byte, whichever sections were skipped.
+2. A component is credited only with hits that lie wholly inside one of its sections, and with all of those.
+3. A hit that straddles a section boundary counts for no component, and is still listed.
+4. A component's count is the number of hits listed for it, and it's listed as having no notice exactly when that's zero.
+5. An image whose sections overlap or run past its end gets no report. Every offending entry is named, and no innocent one.
+6. No image, however damaged, crashes the tool.
+
+## Other rules
+- A section that starts inside the header or the table is rejected too.
+- The table may be in any order, and may be empty.
+- An empty section overlaps nothing and makes no boundary, but its component is reported. It's rejected only if its offset is past the end of the image.
+- A hit that crosses between two sections of the same component still counts for none, and so does one that's partly in padding.
+- An entry that overlaps several others is named with at least one of them, and not with every one.
