@@ -1,7 +1,7 @@
 # Notes
 
 ## Open questions
-- **What are the real bytes of the maker's layout?** SPEC.md names the parts, but no magic, widths or byte order. The layout in README.md is our choice, so a real image will be rejected until src/layout.stet is matched to it.
+- **What are the real bytes of the maker's layout?** SPEC.md names the parts, but no magic, widths or byte order. The layout in README.md is our choice, so a real image will be rejected until src/section_table.stet is matched to it.
 - **Does a hit in no section at all count?** Padding between sections belongs to no component, so such a hit counts for none. It's listed under a heading of its own.
 - **Should a component with no notice fail the run?** We take it as a finding and not an error, so the exit code is 0.
 - **Should case matter?** Markers match byte for byte, so "Copyright" doesn't find "COPYRIGHT". List both.
