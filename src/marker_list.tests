@@ -1,0 +1,21 @@
+fn read_texts(list: [u8]) -> List<Text> { read(list).map(marker => marker.utf8_lossy()) }
+
+test "each line is a marker, spaces and all" {
+  expect read_texts("Copyright\n (c) \n# ©") == ["Copyright", " (c) ", "# ©"]
+}
+
+test "blank lines and repeats are left out" {
+  expect read_texts("\nGPL\n \t\nMIT\nGPL\ngpl\n") == ["GPL", "MIT", "gpl"]
+}
+
+test "a list that was saved on Windows has the same markers" {
+  expect read_texts(concat([utf8_byte_order_mark, "GPL\r\n\r\nMIT\r\n"])) == ["GPL", "MIT"]
+}
+
+test "a marker needn't be UTF-8" { expect read([0xa9, '\n'])[0] == [0xa9] }
+
+test "a list that could find nothing is refused" {
+  expect read(each("", "\n \n")) fails :no_markers
+  expect read([0xff, 0xfe, 'G', 0]) fails :utf16
+  expect read([0xfe, 0xff, 0, 'G']) fails :utf16
+}
