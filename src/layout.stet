@@ -16,7 +16,7 @@ pub type Layout {
   claim every section in @table { section.start == section.end or @by_offset.has(section) }
 
 // Each section ends before any later one starts.
-spec fn are_apart(sections: [Section]) -> Bool {
+pub spec fn are_apart(sections: [Section]) -> Bool {
   every j in 0..sections.size {
     every i in 0..j { sections[i].end <= sections[j].start }
   }
@@ -82,6 +82,25 @@ pub fn Layout.of(image: [u8]) -> Layout {
   faults = out_of_bounds(table, image.size) + overlaps(by_offset)
   if not faults.is_empty() { fail BadTable { faults } }
   Layout { table, by_offset }
+}
+
+// Returns the sections that have any of the bytes from `start` up to `end`, in order of offset.
+pub fn Layout.touching(self, start: Size, end: Size) -> [Section] {
+  require start < end
+  claim every section in result { @table.has(section) and touches(section, start, end) }
+  claim every section in @table {
+    if touches(section, start, end) { result.has(section) }
+  }
+
+  claim are_apart(result)
+
+  first = @by_offset.partition_point(section => section.end <= start)
+  rest = @by_offset[first..]
+  rest[..rest.partition_point(section => section.start < end)]
+}
+
+pub spec fn touches(section: Section, start: Int, end: Int) -> Bool {
+  max(section.start, start) < min(section.end, end)
 }
 
 fn out_of_bounds(table: [Section], image_size: Size) -> List<Fault> {
