@@ -1,0 +1,74 @@
+// Words the report, and the reasons for rejecting a table.
+
+import io
+import ./findings { Findings }
+import ./layout { Fault, Layout }
+import ./plain_scan { Hit }
+import ./section_table { Section }
+
+// Passes the report to `add`, a line at a time.
+pub fn write(hits: [Hit], sections: Layout, markers: [[u8]], add: fn([u8]) fails io.Error) {
+  found = Findings.of(hits, sections)
+  names = markers.map(marker => quoted(marker))
+
+  add("Hits: {found.credited.size}\n")
+  for credit in found.credited {
+    add("  {address(credit.hit.start)}  {names[credit.hit.marker]}  {label(credit.section)}\n")
+  }
+
+  add("\nStraddling a section boundary, counted for no component: {found.straddling.size}\n")
+  for hit in found.straddling {
+    touched = sections.touching(hit.start, hit.end).map(section => label(section)).join(", ")
+    add("  {address(hit.start)}  {names[hit.marker]}  {touched}\n")
+  }
+
+  add("\nOutside every section, counted for no component: {found.outside.size}\n")
+  for hit in found.outside { add("  {address(hit.start)}  {names[hit.marker]}\n") }
+
+  counts = findings.count_by_component(found.credited, sections.table)
+  add("\nComponents: {counts.size}\n")
+  for id, count in counts {
+    add("  component {id}: {count} {if count == 1 { "hit" } else { "hits" }}\n")
+  }
+
+  missing = findings.without_notice(counts)
+  add("\nComponents with no notice: {missing.size}\n")
+  for id in missing { add("  component {id}\n") }
+}
+
+pub fn describe(fault: Fault, image_size: Size) -> Text {
+  match fault {
+    :past_end(section) => "{extent(section)} runs past the image's end at {address(image_size)}"
+    :inside_table(section) => "{extent(section)} overlaps the header or the section table"
+    :overlap(a, b) => "{extent(a)} overlaps {extent(b)}"
+  }
+}
+
+fn address(offset: Size) -> Text { "0x{offset.hex(8)}" }
+
+fn label(section: Section) -> Text { "section {section.number} (component {section.component})" }
+
+fn extent(section: Section) -> Text {
+  "{label(section)} at {address(section.start)}..{address(section.end)}"
+}
+
+// Puts a marker in quotes, with \xNN for each byte that isn't UTF-8 or could upset a terminal.
+fn quoted(marker: [u8]) -> Text {
+  var text = "\"", at = 0
+  while at < marker.size {
+    if marker.decode_char(at) is some((char, size)) and not char.is_unsafe_to_print() {
+      if char is '"' | '\\' { text.push('\\') }
+      text.push_char(char)
+      at += size
+    } else {
+      text.add("\\x{marker[at].hex(2)}")
+      at += 1
+    }
+  }
+
+  text + "\""
+}
+
+expect quoted("© 2027") == `"© 2027"`
+expect quoted(`"a\b"`) == `"\"a\\b\""`
+expect quoted([0xa9, 0x1b, '\t', 'c', 0, 0xc2]) == `"\xa9\x1b\x09c\x00\xc2"`
