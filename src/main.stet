@@ -3,9 +3,9 @@
 import cli
 import io
 import system
+import ./fast_scan
 import ./layout { Layout }
 import ./marker_list
-import ./plain_scan
 import ./report
 import ./section_table
 
@@ -37,6 +37,9 @@ fn main() -> u8 {
     return complain(exit_bad_input, "can't use {options.markers.text()}: {e.message}")
   }
 
+  searcher = fast_scan.Searcher.of(markers)
+    else return complain(exit_bad_input, "can't use {options.markers.text()}: it's too large")
+
   image = read_file(options.image) catch e { return complain(exit_bad_input, "{e}") }
   sections = Layout.of(image) catch e {
     reasons: List<Text> = match e {
@@ -48,7 +51,7 @@ fn main() -> u8 {
     return exit_rejected
   }
 
-  hits = plain_scan.scan(image, markers)
+  hits = fast_scan.scan(image, markers, searcher)
   io.with_stdout(add => report.write(hits, sections, markers, add)) catch e {
     return complain(exit_output_lost, "the report is incomplete: {e.text()}")
   }
