@@ -1,7 +1,10 @@
-// Finds the same hits as plain_scan, with all the markers in one pass.
+// Finds the same hits as plain_scan, with all the markers in one pass, and skips the sections that
+// have none of the markers' bytes, such as erased flash.
 
 import extra/multi_search
+import ./byte_set { ByteSet }
 import ./plain_scan { Hit }
+import ./section_table { Section }
 
 // The markers, prepared for searching.
 pub type Searcher { pub readonly markers: [[u8]], automaton: multi_search.Searcher }
@@ -12,18 +15,43 @@ pub fn Searcher.of(markers: [[u8]]) -> Searcher? {
   Searcher { markers, automaton }
 }
 
-pub fn scan(image: [u8], markers: [[u8]], searcher: Searcher) -> List<Hit> {
+// `sections` only says what may be skipped, so the hits are the same whatever it holds.
+pub fn scan(image: [u8], markers: [[u8]], searcher: Searcher, sections: [Section]) -> List<Hit> {
   require searcher.markers == markers
   tested claim same as plain_scan.scan
 
   var hits = List<Hit>(), at: Size = 0
   var prefixes = List.filled(markers.size, List<Hit>())
-  while searcher.automaton.find(image, at) is some(longest) {
-    add_hits(markers, longest.index, longest.start, edit prefixes, edit hits)
-    at = longest.start + 1
+  for skip in skips(image, markers, sections) {
+    // No hit has a byte in the skipped part, so none is cut off by stopping there.
+    while searcher.automaton.find(image[..skip.start], at) is some(longest) {
+      add_hits(markers, longest.index, longest.start, edit prefixes, edit hits)
+      at = longest.start + 1
+    }
+
+    at = skip.end
   }
 
   hits
+}
+
+data Skip { start: Size, end: Size }
+
+// Returns the parts of the image to pass over, in order. The last is an empty one at its end, so
+// that every byte to be searched comes before one of them.
+fn skips(image: [u8], markers: [[u8]], sections: [Section]) -> List<Skip> {
+  marker_bytes = ByteSet.of(markers)
+  var found = List<Skip>(), at: Size = 0
+  for section in sections {
+    // Stopping at an empty section would lose a hit that passes over it.
+    if not (at <= section.start < section.end <= image.size) { continue }
+    if marker_bytes.occurs_in(image[section.start..section.end]) { continue }
+    found.push(Skip { start: section.start, end: section.end })
+    at = section.end
+  }
+
+  found.push(Skip { start: image.size, end: image.size })
+  found
 }
 
 // Adds all the hits at `start`, given the longest one. The others are the markers that it begins

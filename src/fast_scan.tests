@@ -2,11 +2,17 @@
 type Letter = u8 where 'a' <= it <= 'c'
 type Marker = List<Letter> where 1 <= it.size <= 4
 
+// No marker has an 'x', so a piece that's all filler can be skipped.
+data Piece { letters: List<Letter>, filler: Few, is_padding: Bool }
+type Few = Int where 0 <= it <= 3
+
+fn section(start: Size, end: Size) -> Section { Section { number: 0, start, end, component: 0 } }
+
 fn bytes_of(letters: [Letter]) -> List<u8> { letters.map(letter => u8(letter)) }
 
-fn expect_same_hits(image: [u8], markers: [[u8]]) {
+fn expect_same_hits(image: [u8], markers: [[u8]], sections: [Section] = []) {
   searcher = Searcher.of(markers) else panic("the markers are small and not empty")
-  expect scan(image, markers, searcher) == plain_scan.scan(image, markers)
+  expect scan(image, markers, searcher, sections) == plain_scan.scan(image, markers)
 }
 
 test "it finds what the plain scan does" (image: List<Letter>, markers: List<Marker>) {
@@ -19,4 +25,28 @@ test "a long image, with few markers or many" {
   names = List.filled_by(each(1, 8, 64, 65, 150), i => "(c) {i}")
   image = List.filled_by(60, i => "{"-".repeat(i)}(c) {i * 3}").join("")
   expect_same_hits(image, names.map(name => name.bytes))
+}
+
+test "skipping changes no hit" (pieces: List<Piece>, markers: List<Marker>) {
+  var image = List<u8>(), sections = List<Section>()
+  for piece in pieces {
+    start = image.size
+    image.grow_by(piece.filler, 'x')
+    image.extend(bytes_of(piece.letters))
+    if not piece.is_padding { sections.push(section(start, image.size)) }
+  }
+
+  owned = markers.map(marker => bytes_of(marker))
+  expect_same_hits(image, owned.map(marker => marker[..]), sections)
+}
+
+test "an empty section doesn't cut a hit in two" {
+  expect_same_hits("GPL", ["GPL".bytes], [section(1, 1)])
+}
+
+test "a section is skipped unless it has a marker's byte, even from the middle of one" {
+  sections = [section(0, 2), section(2, 3), section(3, 6), section(6, 9)]
+  expect skips("-GPL-----", ["GPL".bytes], sections)
+    == [Skip { start: 6, end: 9 }, Skip { start: 9, end: 9 }]
+  expect_same_hits("-GPL-----", ["GPL".bytes], sections)
 }

@@ -51,7 +51,7 @@ fn main() -> u8 {
     return exit_rejected
   }
 
-  hits = fast_scan.scan(image, markers, searcher)
+  hits = fast_scan.scan(image, markers, searcher, sections.by_offset)
   io.with_stdout(add => report.write(hits, sections, markers, add)) catch e {
     return complain(exit_output_lost, "the report is incomplete: {e.text()}")
   }
