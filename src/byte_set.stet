@@ -1,7 +1,5 @@
 // A set of byte values, which can be looked for with vector instructions.
 
-const block_size = 256
-
 // There's one bit for each value, so that the set fits in a vector register.
 pub type ByteSet { bits: [u8; 32] }
 
@@ -23,15 +21,4 @@ inline fn bit_for(byte: u8) -> u8 {
   bit[byte & 7]
 }
 
-pub simd fn ByteSet.occurs_in(self, bytes: [u8]) -> Bool {
-  set = copy self
-  var at: Size = 0
-  while at + block_size <= bytes.size {
-    var seen = u8(0)
-    for byte in bytes[at..at + block_size] { seen |= u8(set.has(byte)) }
-    if seen != 0 { return true }
-    at += block_size
-  }
-
-  bytes[at..].any(byte => set.has(byte))
-}
+pub simd fn ByteSet.occurs_in(self, bytes: [u8]) -> Bool { bytes.any(byte => @has(byte)) }

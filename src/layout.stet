@@ -96,7 +96,9 @@ pub fn Layout.touching(self, start: Size, end: Size) -> [Section] {
 
   first = @by_offset.partition_point(section => section.end <= start)
   rest = @by_offset[first..]
-  rest[..rest.partition_point(section => section.start < end)]
+
+  // A hit touches few sections, so walking to the last is quicker than another binary search.
+  rest[..rest.find_where(section => section.start >= end) else rest.size]
 }
 
 pub spec fn touches(section: Section, start: Int, end: Int) -> Bool {
