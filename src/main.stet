@@ -26,13 +26,10 @@ fn complain(exit_code: u8, message: Str) -> u8 {
   io.report(exit_code, "fw-notices: {system.unquoted_line(message)}")
 }
 
-// Unlike `io.read`, this accepts a pipe.
-fn read_file(file: cli.File) -> List<u8> { io.reader(file.path()).read_all() }
-
 fn main() -> u8 {
   options = cli.read<Options>("fw-notices") catch e { return cli.report(e) }
 
-  list = read_file(options.markers) catch e { return complain(exit_bad_input, "{e}") }
+  list = io.read(options.markers.path()) catch e { return complain(exit_bad_input, "{e}") }
   markers = marker_list.read(list) catch e {
     return complain(exit_bad_input, "can't use {options.markers.text()}: {e.message}")
   }
@@ -40,7 +37,7 @@ fn main() -> u8 {
   searcher = fast_scan.Searcher.of(markers)
     else return complain(exit_bad_input, "can't use {options.markers.text()}: it's too large")
 
-  image = read_file(options.image) catch e { return complain(exit_bad_input, "{e}") }
+  image = io.read(options.image.path()) catch e { return complain(exit_bad_input, "{e}") }
   sections = Layout.of(image) catch e {
     reasons: List<Text> = match e {
       section_table.BadHeader(header) => ["{header}"]
