@@ -21,11 +21,19 @@ pub fn scan(image: [u8], markers: [[u8]], searcher: Searcher, sections: [Section
   tested claim same as plain_scan.scan
 
   var hits = List<Hit>(), at: Size = 0
-  var prefixes = List.filled(markers.size, List<Hit>())
+
+  // The markers at an offset are those that the longest one there starts with. This has them for
+  // each marker that's been found so far.
+  var prefixes = List.filled(markers.size, List<Size>())
+
   for skip in skips(image, markers, sections) {
     // No hit has a byte in the skipped part, so none is cut off by stopping there.
     while searcher.automaton.find(image[..skip.start], at) is some(longest) {
-      add_hits(markers, longest.index, longest.start, edit prefixes, edit hits)
+      if prefixes[longest.index].is_empty() {
+        prefixes[longest.index] = plain_scan.markers_starting(markers[longest.index], markers)
+      }
+
+      plain_scan.add_hits(longest.start, prefixes[longest.index], markers, edit hits)
       at = longest.start + 1
     }
 
@@ -52,22 +60,4 @@ fn skips(image: [u8], markers: [[u8]], sections: [Section]) -> List<Skip> {
 
   found.push(Skip { start: image.size, end: image.size })
   found
-}
-
-// Adds all the hits at `start`, given the longest one. The others are the markers that it begins
-// with, which `prefixes` remembers from the first time that it's found.
-fn add_hits(
-  markers: [[u8]],
-  longest: Size,
-  start: Size,
-  edit prefixes: [List<Hit>],
-  edit hits: List<Hit>,
-) {
-  if prefixes[longest].is_empty() {
-    prefixes[longest] = plain_scan.hits_at(markers[longest], markers, 0)
-  }
-
-  for prefix in prefixes[longest] {
-    hits.push(Hit { start, end: start + prefix.end, marker: prefix.marker })
-  }
 }
