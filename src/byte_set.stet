@@ -5,12 +5,20 @@ pub type ByteSet { bits: [u8; 32] }
 
 // Returns the set of all the bytes that any of the strings has.
 pub fn ByteSet.of(strings: [[u8]]) -> ByteSet {
-  var bits = [u8(0); 32]
+  claim every byte: u8 { result.has(byte) == strings.any(string => string.has(byte)) }
+
+  var set = ByteSet { bits: [0; 32] }
   for string in strings {
-    for byte in string { bits[byte >> 3] |= bit_for(byte) }
+    for byte in string { set.add(byte) }
   }
 
-  ByteSet { bits }
+  set
+}
+
+fn ByteSet.add(edit self, byte: u8) {
+  claim every other: u8 { @has(other) == (other == byte or (old self).has(other)) }
+
+  @bits[byte >> 3] |= bit_for(byte)
 }
 
 pub inline fn ByteSet.has(self, byte: u8) -> Bool { @bits[byte >> 3] & bit_for(byte) != 0 }

@@ -1,6 +1,8 @@
 // Finds the same hits as plain_scan, with all the markers in one pass, and skips the sections that
 // have none of the markers' bytes, such as erased flash.
 
+part proofs/fast_scan
+
 import extra/multi_search
 import ./byte_set { ByteSet }
 import ./plain_scan { Hit }
@@ -8,17 +10,36 @@ import ./section_table { Section }
 
 // The markers, prepared for searching.
 pub type Searcher { pub readonly markers: [[u8]], automaton: multi_search.Searcher }
+  claim every marker in @markers { marker.size > 0 }
+  claim multi_search.compile(@markers, :longest, false) is some(compiled)
+    and identical(compiled, @automaton)
 
 // Returns none if a marker is empty, or if the automaton would take more than 4 GB.
 pub fn Searcher.of(markers: [[u8]]) -> Searcher? {
+  claim if result is some(searcher) { searcher.markers == markers }
+
+  if markers.any(marker => marker.is_empty()) { return none }
   automaton = try multi_search.compile(markers, :longest, ignore_case: false)
   Searcher { markers, automaton }
 }
 
+// Returns the longest marker at the first offset from `from` that has any.
+inline fn Searcher.find(self, text: [u8], from: Size) -> multi_search.Match? {
+  proved require from <= text.size
+  claim if result is some(found) {
+    from <= found.start and is_longest(text, @markers, found.start, found.index)
+  }
+
+  claim if result is some(found) { has_no_hits(text, @markers, from, found.start) }
+  claim if result is none { has_no_hits(text, @markers, from, text.size) }
+
+  @automaton.find(text, from)
+}
+
 // `sections` only says what may be skipped, so the hits are the same whatever it holds.
 pub fn scan(image: [u8], markers: [[u8]], searcher: Searcher, sections: [Section]) -> List<Hit> {
-  require searcher.markers == markers
-  tested claim same as plain_scan.scan
+  proved require searcher.markers == markers
+  claim same as plain_scan.scan
 
   var hits = List<Hit>(), at: Size = 0
 
@@ -26,17 +47,42 @@ pub fn scan(image: [u8], markers: [[u8]], searcher: Searcher, sections: [Section
   // each marker that's been found so far.
   var prefixes = List.filled(markers.size, List<Size>())
 
-  for skip in skips(image, markers, sections) {
+  all_skips = skips(image, markers, sections)
+  for index, skip in all_skips {
+    invariant at == if index == 0 { 0 } else { all_skips[index - 1].end }
+    invariant hits == plain_scan.scan.after(at).hits
+    invariant are_prefixes(prefixes, markers)
+
     // No hit has a byte in the skipped part, so none is cut off by stopping there.
-    while searcher.automaton.find(image[..skip.start], at) is some(longest) {
+    while searcher.find(image[..skip.start], at) is some(longest) {
+      invariant at <= skip.start
+      invariant hits == plain_scan.scan.after(at).hits
+      invariant are_prefixes(prefixes, markers)
+
+      proof cut_loses_nothing(image, markers, skip)
+      prove has_no_hits(image, markers, at, longest.start)
+      prove is_longest(image, markers, longest.start, longest.index)
+      proof no_hits_no_markers(image, markers, at, longest.start)
+
+      // The plain scan adds nothing at the offsets that the search passed over.
+      prove every start in at..=longest.start { plain_scan.scan.after(start).hits == hits }
+
       if prefixes[longest.index].is_empty() {
         prefixes[longest.index] = plain_scan.markers_starting(markers[longest.index], markers)
       }
 
+      proof longest_decides(image, markers, longest.start, longest.index)
+      prove prefixes[longest.index] == plain_scan.markers_starting(image[longest.start..], markers)
       plain_scan.add_hits(longest.start, prefixes[longest.index], markers, edit hits)
       at = longest.start + 1
     }
 
+    proof cut_loses_nothing(image, markers, skip)
+    prove has_no_hits(image, markers, at, skip.end)
+    proof no_hits_no_markers(image, markers, at, skip.end)
+
+    // Nor does it add anything from the last hit to the end of the skipped part.
+    prove every start in at..=skip.end { plain_scan.scan.after(start).hits == hits }
     at = skip.end
   }
 
@@ -48,9 +94,16 @@ data Skip { start: Size, end: Size }
 // Returns the parts of the image to pass over, in order. The last is an empty one at its end, so
 // that every byte to be searched comes before one of them.
 fn skips(image: [u8], markers: [[u8]], sections: [Section]) -> List<Skip> {
+  claim result.size > 0 and result[result.size - 1].end == image.size
+  claim every skip in result { can_skip(skip, image, markers) }
+  claim every i in 1..result.size { result[i - 1].end <= result[i].start }
+
   marker_bytes = ByteSet.of(markers)
   var found = List<Skip>(), at: Size = 0
   for section in sections {
+    invariant at <= image.size and every skip in found { skip.end <= at }
+    invariant every i in 1..found.size { found[i - 1].end <= found[i].start }
+
     // Stopping at an empty section would lose a hit that passes over it.
     if not (at <= section.start < section.end <= image.size) { continue }
     if marker_bytes.occurs_in(image[section.start..section.end]) { continue }
@@ -60,4 +113,33 @@ fn skips(image: [u8], markers: [[u8]], sections: [Section]) -> List<Skip> {
 
   found.push(Skip { start: image.size, end: image.size })
   found
+}
+
+spec fn can_skip(skip: Skip, image: [u8], markers: [[u8]]) -> Bool {
+  skip.start <= skip.end <= image.size
+    and (skip.start < skip.end or skip.start == image.size)
+    and every at in skip.start..skip.end {
+      every marker in markers { not marker.has(image[at]) }
+    }
+}
+
+spec fn has_no_hits(image: [u8], markers: [[u8]], from: Int, to: Int) -> Bool {
+  every start in from..to {
+    every index in 0..markers.size { not appears_at(image, markers[index], start) }
+  }
+}
+
+spec fn is_longest(image: [u8], markers: [[u8]], start: Int, longest: Int) -> Bool {
+  0 <= longest < markers.size
+    and appears_at(image, markers[longest], start)
+    and every index in 0..markers.size {
+      if appears_at(image, markers[index], start) { markers[index].size <= markers[longest].size }
+    }
+}
+
+spec fn are_prefixes(prefixes: [List<Size>], markers: [[u8]]) -> Bool {
+  prefixes.size == markers.size and every index in 0..markers.size {
+    prefixes[index].is_empty()
+      or prefixes[index] == plain_scan.markers_starting(markers[index], markers)
+  }
 }
