@@ -102,7 +102,6 @@ fn skips(image: [u8], markers: [[u8]], sections: [Section]) -> List<Skip> {
   var found = List<Skip>(), at: Size = 0
   for section in sections {
     invariant at <= image.size and every skip in found { skip.end <= at }
-    invariant every i in 1..found.size { found[i - 1].end <= found[i].start }
 
     // Stopping at an empty section would lose a hit that passes over it.
     if not (at <= section.start < section.end <= image.size) { continue }

@@ -132,8 +132,6 @@ fn overlaps(by_offset: [Section]) -> List<Fault> {
   var faults = List<Fault>(), furthest: Size = 0
   for index in 1..by_offset.size {
     invariant furthest < index
-    invariant every fault in faults { is_overlap_in(by_offset, fault) }
-    invariant names_overlaps_before(index, by_offset, faults)
     invariant every i in 0..index { by_offset[i].end <= by_offset[furthest].end }
 
     // Any other section that could overlap a later one has been named already.

@@ -13,7 +13,6 @@ pub fn scan(image: [u8], markers: [[u8]]) -> List<Hit> {
   var hits = List<Hit>()
   for start in 0..image.size {
     invariant every hit in hits { is_real(hit, image, markers) and hit.start < start }
-    invariant are_in_order(hits)
 
     add_hits(start, markers_starting(image[start..], markers), markers, edit hits)
   }

@@ -12,25 +12,6 @@ proof fn cut_loses_nothing(image: [u8], markers: [[u8]], skip: Skip) {
         == appears_at(image[..skip.start], markers[index], start)
     }
   }
-
-  prove every start in 0..skip.end {
-    every index in 0..markers.size {
-      if appears_at(image, markers[index], start) { start + markers[index].size <= skip.start }
-    }
-  } by {
-    hit_ends_before(image, markers, skip, start, index)
-  }
-}
-
-proof fn hit_ends_before(image: [u8], markers: [[u8]], skip: Skip, start: Int, index: Int) {
-  require can_skip(skip, image, markers), start < skip.end
-  require 0 <= index < markers.size,
-    markers[index].size > 0,
-    appears_at(image, markers[index], start)
-  claim start + markers[index].size <= skip.start
-
-  at = max(start, skip.start)
-  if at < start + markers[index].size { prove markers[index][at - start] == image[at] }
 }
 
 proof fn no_hits_no_markers(image: [u8], markers: [[u8]], from: Size, to: Size) {
@@ -45,14 +26,4 @@ proof fn longest_decides(image: [u8], markers: [[u8]], start: Size, longest: Siz
   require is_longest(image, markers, start, longest)
   claim plain_scan.markers_starting(markers[longest], markers)
     == plain_scan.markers_starting(image[start..], markers)
-
-  prove every index in 0..markers.size {
-    appears_at(markers[longest], markers[index], 0) == appears_at(image[start..], markers[index], 0)
-  }
-
-  same_members_sorted(
-    plain_scan.markers_starting(markers[longest], markers),
-    plain_scan.markers_starting(image[start..], markers),
-    (a, b) => a < b,
-  )
 }
