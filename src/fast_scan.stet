@@ -40,6 +40,7 @@ inline fn Searcher.find(self, text: [u8], from: Size) -> multi_search.Match? {
 pub fn scan(image: [u8], markers: [[u8]], searcher: Searcher, sections: [Section]) -> List<Hit> {
   proved require searcher.markers == markers
   claim same as plain_scan.scan
+  claim every hit in result { plain_scan.is_real(hit, image, markers) }
 
   var hits = List<Hit>(), at: Size = 0
 

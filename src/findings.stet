@@ -44,7 +44,7 @@ fn place_of(hit: Hit, sections: Layout) -> Place {
 }
 
 pub fn Findings.of(hits: [Hit], sections: Layout) -> Findings {
-  require every hit in hits { hit.start < hit.end }
+  proved require every hit in hits { hit.start < hit.end }
   claim result.credited.map(credit => credit.hit)
     == hits.filter(hit => is_inside_one(hit, sections.table))
   claim result.straddling == hits.filter(hit => straddles(hit, sections.table))

@@ -1,5 +1,8 @@
 // fw-notices IMAGE MARKERS
 
+// This covers every module that the tool uses, so no image or list can crash it.
+must not panic
+
 import cli
 import io
 import system

@@ -43,6 +43,10 @@ pub fn markers_starting(bytes: [u8], markers: [[u8]]) -> List<Size> {
 }
 
 pub fn add_hits(start: Size, indexes: [Size], markers: [[u8]], edit hits: List<Hit>) {
+  proved require every index in indexes {
+    index < markers.size and start + markers[index].size <= 1 << 56
+  }
+
   for index in indexes {
     hits.push(Hit { start, end: start + markers[index].size, marker: index })
   }

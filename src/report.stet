@@ -8,6 +8,8 @@ import ./section_table { Section }
 
 // Passes the report to `add`, a line at a time.
 pub fn write(hits: [Hit], sections: Layout, markers: [[u8]], add: fn([u8]) fails io.Error) {
+  proved require every hit in hits { hit.start < hit.end and hit.marker < markers.size }
+
   found = Findings.of(hits, sections)
   names = markers.map(marker => quoted(marker))
 
