@@ -85,3 +85,81 @@ test "a reader that goes away ends the tool with 141" with scenarios {
     expect process.wait_for_exit(1m) == 141
   })
 }
+
+// With so few choices, hits often straddle, overlap and share a component. No marker has a dot, so
+// a part that's all dots can be skipped.
+table Content | text: Str {
+  nothing     | ""
+  dots        | ".."
+  a           | "a"
+  b           | "b"
+  both        | "ab.a"
+}
+
+type Owner = u32 where it <= 2
+data Part { content: Content, owner: Owner? }  // A part with no owner is padding.
+
+const model_markers: List<Text> = ["aba", "ab", "b"]
+
+// Works out the report by noting which section has each byte. The table lists the parts backward.
+fn model(parts: [Part]) -> (List<u8>, Text) {
+  count = parts.count(part => part.owner is not none)
+  body_start = 12 + 12 * count
+  var body = "", entries = List<(Int, Int, Int)>(), byte_sections = List<Int?>()
+  byte_sections.grow_to(body_start, none)
+  for part in parts {
+    var number: Int? = none
+    if part.owner is some(owner) {
+      entries.insert(0, (body_start + body.size, part.content.text.size, Int(owner)))
+      number = count - entries.size
+    }
+
+    body.add(part.content.text)
+    byte_sections.grow_to(body_start + body.size, number)
+  }
+
+  image = images.with_table(entries, body)
+  var inside = List<Text>(), straddling = List<Text>(), outside = List<Text>(), counts = [0; 3]
+  for at in 0..image.size {
+    for marker in model_markers {
+      if not image[at..].starts_with(marker) { continue }
+      var numbers = copy byte_sections[at..at + marker.size]
+      numbers.dedup()
+      labels =
+        numbers.filter_map(number => number.map(n => "section {n} (component {entries[n].2})"))
+      line = "0x{at.hex(8)}  \"{marker}\"  {labels.join(", ")}"
+      match numbers[..] {
+        [none] => outside.push(line.trim())
+        [some(number)] => {
+          inside.push(line)
+          counts[entries[number].2] += 1
+        }
+        else => straddling.push(line)
+      }
+    }
+  }
+
+  ids = [0, 1, 2].filter(id => entries.any(entry => entry.2 == id))
+  blocks = [
+    block("Hits", inside),
+    block("Straddling a section boundary, counted for no component", straddling),
+    block("Outside every section, counted for no component", outside),
+    block("Components", ids.map(id => "component {id}: {counts[id].with_noun("hit", "hits")}")),
+    block(
+      "Components with no notice",
+      ids.filter(id => counts[id] == 0).map(id => "component {id}"),
+    ),
+  ]
+  (image, blocks.join("\n"))
+}
+
+fn block(heading: Str, lines: [Text]) -> Text {
+  "{heading}: {lines.size}\n" + lines.map(line => "  {line}\n").join("")
+}
+
+test "the whole report matches a simple model" (parts: List<Part>) with scenarios {
+  (image, stdout) = model(parts)
+  with_files(image, model_markers.join("\n"), () => {
+    expect run_command("fw markers") == CommandResult { stdout }
+  })
+}

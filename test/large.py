@@ -1,0 +1,90 @@
+#!/usr/bin/env python3
+"""Runs the built program, $PROGRAM, on large images. It runs in an empty folder."""
+import os
+import random
+import struct
+import subprocess
+from collections import Counter
+
+
+def header(entries):
+    table = b"".join(struct.pack("<III", *entry) for entry in entries)
+    return b"FWIM" + struct.pack("<II", 1, len(entries)) + table
+
+
+def run(image, markers):
+    with open("markers", "wb") as file:
+        file.write(b"\n".join(markers))
+    done = subprocess.run([os.environ["PROGRAM"], image, "markers"], capture_output=True, text=True)
+    os.remove(image)
+    return done
+
+
+def blocks(done):
+    """Returns the lines under each of the report's five headings."""
+    assert done.returncode == 0, done.stderr
+    return [[line.strip() for line in block.splitlines()[1:]] for block in done.stdout.split("\n\n")]
+
+
+def many_sections_and_markers():
+    """100,000 sections of 1 KiB, a third of them erased, and 1,000 markers."""
+    rng = random.Random(1)
+    count, size = 100_000, 1024
+    markers = [b"Copyright %04d" % year for year in range(1000)]
+    first = 12 + 12 * count
+    entries = [(first + size * n, size, n % 30_000) for n in range(count)]
+    image = bytearray(header(entries))
+    for n in range(count):
+        image += b"\xff" * size if n % 3 == 0 else rng.randbytes(size)
+
+    inside, straddling, counts = [], [], Counter()
+    for n in range(1, count - 1, 3):
+        marker = rng.choice(markers)
+        overhang = rng.choice([-500, 0, 1, len(marker) - 1])
+        at = first + size * (n + 1) - len(marker) + overhang
+        image[at:at + len(marker)] = marker
+        line = f'0x{at:08x}  "{marker.decode()}"  section {n} (component {entries[n][2]})'
+        if overhang > 0:
+            straddling.append(f"{line}, section {n + 1} (component {entries[n + 1][2]})")
+        else:
+            inside.append(line)
+            counts[entries[n][2]] += 1
+
+    with open("many", "wb") as file:
+        file.write(image)
+    assert blocks(run("many", markers)) == [
+        inside,
+        straddling,
+        [],
+        [f"component {c}: {counts[c]} hit{'' if counts[c] == 1 else 's'}" for c in range(30_000)],
+        [f"component {c}" for c in range(30_000) if counts[c] == 0],
+    ]
+
+
+def largest_offset():
+    """A section at the largest offset that the table can hold, so that it ends past 4 GiB."""
+    last = 0xFFFF_FFFF
+    with open("sparse", "wb") as file:
+        file.write(header([(36, last - 36, 1), (last, 7, last)]))
+        file.seek(last)
+        file.write(b"the GPL")
+    inside, _, _, _, missing = blocks(run("sparse", [b"GPL"]))
+    assert inside == ['0x100000003  "GPL"  section 1 (component 4294967295)'], inside
+    assert missing == ["component 1"], missing
+
+
+def everything_overlaps():
+    """Five billion pairs overlap, and each entry is named without listing them all."""
+    count = 100_000
+    with open("overlapping", "wb") as file:
+        file.write(header([(12 + 12 * count, 1, n) for n in range(count)]) + b"x")
+    done = run("overlapping", [b"GPL"])
+    assert (done.returncode, done.stdout) == (1, "")
+    lines = done.stderr.splitlines()
+    assert len(lines) == count - 1
+    assert all(f"overlaps section {n} " in line for n, line in enumerate(lines, 1))
+
+
+many_sections_and_markers()
+largest_offset()
+everything_overlaps()
