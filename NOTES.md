@@ -20,3 +20,6 @@
 - An empty section overlaps nothing and makes no boundary, but its component is reported. It's rejected only if its offset is past the end of the image.
 - A hit that crosses between two sections of the same component still counts for none, and so does one that's partly in padding.
 - An entry that overlaps several others is named with at least one of them, and not with every one.
+- A marker list is refused if it has no markers or begins with a UTF-16 byte order mark, since it would make every component seem to lack a notice. So is one whose search tables would pass 4 GB, which takes megabytes of markers.
+- A marker list may have CR LF line endings and a UTF-8 byte order mark. It has no comments, so a marker may begin with `#`.
+- In the report, a marker's control characters and any bytes that aren't UTF-8 are shown as `\xNN`.

@@ -1,0 +1,5 @@
+Copyright
+©
+SPDX-License-Identifier
+GPL
+MIT License
