@@ -3,6 +3,8 @@
 pub table BadList | message: LogLine {
   no_markers      | "it has no markers"
   utf16           | "it's in UTF-16, so save it as UTF-8"
+  stray_cr        | "a marker has a CR in it, so save it with LF or CR LF line endings"
+  stray_mark      | "a marker has a byte order mark in it, as happens when files are joined"
 }
 
 const utf8_byte_order_mark: [u8] = [0xef, 0xbb, 0xbf]
@@ -16,6 +18,11 @@ pub fn read(list: [u8]) -> List<[u8]> {
   var markers = List<[u8]>(), seen = Set<List<u8>>()
   for line in (list.strip_prefix(utf8_byte_order_mark) else list).lines() {
     if line.trim().is_empty() or seen.has(line) { continue }
+
+    // An editor doesn't show these, so the marker would look right and find nothing.
+    if line.has('\r') { fail BadList.stray_cr }
+    if line.contains(utf8_byte_order_mark) { fail BadList.stray_mark }
+
     seen.add(line)
     markers.push(line)
   }

@@ -19,3 +19,11 @@ test "a list that could find nothing is refused" {
   expect read([0xff, 0xfe, 'G', 0]) fails :utf16
   expect read([0xfe, 0xff, 0, 'G']) fails :utf16
 }
+
+test "a CR that isn't part of a CR LF is refused, and not searched for" {
+  expect read(each("GPL\rMIT\r", "GPL\r\nMIT\r", "GPL\r\r\nMIT\r\r\n")) fails :stray_cr
+}
+
+test "two joined lists are refused if the second has a byte order mark" {
+  expect read(concat([each("GPL\r\n", "GPL"), utf8_byte_order_mark, "MIT"])) fails :stray_mark
+}
