@@ -12,11 +12,48 @@ const utf8_byte_order_mark: [u8] = [0xef, 0xbb, 0xbf]
 // Returns each marker once, in the order of the list. A marker is its line's exact bytes, spaces
 // included, and blank lines are left out.
 pub fn read(list: [u8]) -> List<[u8]> {
+  // No marker is lost, made up or searched for twice.
+  claim if succeeds {
+    every line in lines_of(list) { is_blank(line) or result.has(line) }
+  }
+
+  claim if succeeds {
+    every marker in result { lines_of(list).has(marker) and not is_blank(marker) }
+  }
+
+  claim if succeeds {
+    every j in 0..result.size {
+      every i in 0..j { result[i] != result[j] }
+    }
+  }
+
+  // A list is refused only for a reason that's true of it, and accepted only if none is.
+  claim if fails BadList(reason) { applies(reason, list) }
+  claim if succeeds {
+    every reason: BadList { not applies(reason, list) }
+  }
+
   // These lists would find nothing, and so pass for an image that has no notices.
   if list.starts_with([0xff, 0xfe]) or list.starts_with([0xfe, 0xff]) { fail BadList.utf16 }
 
   var markers = List<[u8]>(), seen = Set<List<u8>>()
-  for line in (list.strip_prefix(utf8_byte_order_mark) else list).lines() {
+  lines = (list.strip_prefix(utf8_byte_order_mark) else list).lines()
+  prove lines == lines_of(list)
+  for number, line in lines {
+    invariant every i in 0..number { is_blank(lines[i]) or markers.has(lines[i]) }
+    invariant every marker in markers {
+      lines.has(marker)
+        and not is_blank(marker)
+        and not marker.has('\r')
+        and not marker.contains([0xef, 0xbb, 0xbf])
+    }
+
+    invariant every marker: List<u8> { seen.has(marker) == markers.has(marker) }
+    invariant every j in 0..markers.size {
+      every i in 0..j { markers[i] != markers[j] }
+    }
+
+    proof trims_to_nothing(line)
     if line.trim().is_empty() or seen.has(line) { continue }
 
     // An editor doesn't show these, so the marker would look right and find nothing.
@@ -30,3 +67,23 @@ pub fn read(list: [u8]) -> List<[u8]> {
   if markers.is_empty() { fail BadList.no_markers }
   markers
 }
+
+// The format again, for claims. It has its own bytes, so that a slip in the code's shows.
+spec fn lines_of(list: [u8]) -> List<List<u8>> {
+  (if appears_at(list, [0xef, 0xbb, 0xbf], 0) { list[3..] } else { list }).line_list()
+}
+
+spec fn is_blank(line: [u8]) -> Bool {
+  every byte in line { byte is ' ' | '\t' | '\r' | '\n' | 12 }
+}
+
+spec fn applies(reason: BadList, list: [u8]) -> Bool {
+  match reason {
+    :no_markers => every line in lines_of(list) { is_blank(line) }
+    :utf16 => appears_at(list, [0xff, 0xfe], 0) or appears_at(list, [0xfe, 0xff], 0)
+    :stray_cr => any line in lines_of(list) { not is_blank(line) and line.has('\r') }
+    :stray_mark => any line in lines_of(list) { line.contains([0xef, 0xbb, 0xbf]) }
+  }
+}
+
+proof fn trims_to_nothing(line: [u8]) { claim line.trim().is_empty() == is_blank(line) }
