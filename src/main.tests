@@ -86,48 +86,71 @@ test "a reader that goes away ends the tool with 141" with scenarios {
   })
 }
 
-// With so few choices, hits often straddle, overlap and share a component. No marker has a dot, so
-// a part that's all dots can be skipped.
-table Content | text: Str {
+// With so few choices, hits often straddle, overlap and share a component. A part can be skipped if
+// no marker has its bytes, which is often so for dots and for erased flash.
+table Content | bytes: [u8] {
   nothing     | ""
   dots        | ".."
   a           | "a"
   b           | "b"
   both        | "ab.a"
+  words       | "b a©A"
+  erased      | [0xff, 0xff]
 }
 
 type Owner = u32 where it <= 2
-data Part { content: Content, owner: Owner? }  // A part with no owner is padding.
+type Rank = Int where 0 <= it <= 3
 
-const model_markers: List<Text> = ["aba", "ab", "b"]
+// A part with no owner is padding. The table lists the others by rank, and then backward.
+data Part { content: Content, owner: Owner?, rank: Rank }
 
-// Works out the report by noting which section has each byte. The table lists the parts backward.
-fn model(parts: [Part]) -> (List<u8>, Text) {
-  count = parts.count(part => part.owner is not none)
-  body_start = 12 + 12 * count
-  var body = "", entries = List<(Int, Int, Int)>(), byte_sections = List<Int?>()
+// What markers are made of. NULs are in every header and table.
+table Symbol | bytes: [u8] | shown: Str {
+  a          | "a"         | "a"
+  b          | "b"         | "b"
+  capital_a  | "A"         | "A"
+  space      | " "         | " "
+  dot        | "."         | "."
+  copyright  | "©"         | "©"
+  erased     | [0xff]      | `\xff`
+  nul        | [0]         | `\x00`
+}
+
+type Marker = List<Symbol> where it.size <= 3
+
+fn bytes_of(marker: Marker) -> List<u8> { marker.flat_map(symbol => copy symbol.bytes) }
+
+// Works out the image and its report, by noting which section has each byte.
+fn model(parts: [Part], markers: [Marker]) -> (List<u8>, Text) {
+  listed = List
+    .filled_by(parts.size, index => index)
+    .filter(index => parts[index].owner is not none)
+    .sorted_by(index => (Int(parts[index].rank), -index))
+  body_start = 12 + 12 * listed.size
+  var body = List<u8>(), entries = List.filled(listed.size, (0, 0, 0)), byte_sections = List<Int?>()
   byte_sections.grow_to(body_start, none)
-  for part in parts {
-    var number: Int? = none
-    if part.owner is some(owner) {
-      entries.insert(0, (body_start + body.size, part.content.text.size, Int(owner)))
-      number = count - entries.size
+  for index, part in parts {
+    number: Int? = listed.find(index)
+    if number is some(n) and part.owner is some(owner) {
+      entries[n] = (body_start + body.size, part.content.bytes.size, Int(owner))
     }
 
-    body.add(part.content.text)
+    body.extend(part.content.bytes)
     byte_sections.grow_to(body_start + body.size, number)
   }
 
   image = images.with_table(entries, body)
   var inside = List<Text>(), straddling = List<Text>(), outside = List<Text>(), counts = [0; 3]
   for at in 0..image.size {
-    for marker in model_markers {
-      if not image[at..].starts_with(marker) { continue }
-      var numbers = copy byte_sections[at..at + marker.size]
+    for marker in markers {
+      bytes = bytes_of(marker)
+      if not image[at..].starts_with(bytes) { continue }
+      var numbers = copy byte_sections[at..at + bytes.size]
       numbers.dedup()
       labels =
         numbers.filter_map(number => number.map(n => "section {n} (component {entries[n].2})"))
-      line = "0x{at.hex(8)}  \"{marker}\"  {labels.join(", ")}"
+      name = marker.map(symbol => symbol.shown).join("")
+      line = "0x{at.hex(8)}  \"{name}\"  {labels.join(", ")}"
       match numbers[..] {
         [none] => outside.push(line.trim())
         [some(number)] => {
@@ -158,8 +181,41 @@ fn block(heading: Str, lines: [Text]) -> Text {
 }
 
 test "the whole report matches a simple model" (parts: List<Part>) with scenarios {
-  (image, stdout) = model(parts)
-  with_files(image, model_markers.join("\n"), () => {
+  (image, stdout) = model(parts, [[:a, :b, :a], [:a, :b], [:b]])
+  with_files(image, "aba\nab\nb", () => {
     expect run_command("fw markers") == CommandResult { stdout }
+  })
+}
+
+data Line { marker: Marker, ends_with_cr_lf: Bool }
+data ListFile { has_byte_order_mark: Bool, lines: List<Line>, unended_line: Marker }
+
+// Returns the file's bytes, and the markers that its author meant.
+fn write_list(file: ListFile) -> (List<u8>, List<Marker>) {
+  var bytes: List<u8> = if file.has_byte_order_mark { [0xef, 0xbb, 0xbf] } else { [] }
+  for line in file.lines {
+    bytes.extend(bytes_of(line.marker))
+    bytes.extend(if line.ends_with_cr_lf { "\r\n" } else { "\n" })
+  }
+
+  bytes.extend(bytes_of(file.unended_line))
+
+  var markers = List<Marker>()
+  for marker in file.lines.map(line => line.marker) + [file.unended_line] {
+    if marker.any(symbol => symbol != :space) { markers.push_unique(marker) }
+  }
+
+  (bytes, markers)
+}
+
+test "it matches for any list of markers" (parts: List<Part>, file: ListFile) with scenarios {
+  (list, markers) = write_list(file)
+  (image, stdout) = model(parts, markers)
+  with_files(image, list, () => {
+    if markers.is_empty() {
+      expect run_command("fw markers") == refusal(2, ["can't use markers: it has no markers"])
+    } else {
+      expect run_command("fw markers") == CommandResult { stdout }
+    }
   })
 }
