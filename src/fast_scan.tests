@@ -40,6 +40,8 @@ test "skipping changes no hit" (pieces: List<Piece>, markers: List<Marker>) {
   expect_same_hits(image, owned.map(marker => marker[..]), sections)
 }
 
+test "an empty marker is refused" { expect Searcher.of(["GPL".bytes, "".bytes]) is none }
+
 test "an empty section doesn't cut a hit in two" {
   expect_same_hits("GPL", ["GPL".bytes], [section(1, 1)])
 }

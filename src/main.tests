@@ -78,6 +78,31 @@ test "each other refusal has its message and its exit code" with scenarios {
   })
 }
 
+test "an unknown version is named, even if the table doesn't fit this one" with scenarios {
+  version: u32 = each(0, 2, 0x101, 0x0100_0000, 0xffff_ffff)
+  var image = sample_image()
+  image.store_le32(4, version)
+  image.truncate(each(12, image.size))
+  with_files(image, sample_markers, () => {
+    expect run_command("fw markers")
+      == refusal(1, ["image rejected: its layout is version {version}, and only 1 is known"])
+  })
+}
+
+test "a list whose markers couldn't match says how to mend it" with scenarios {
+  (list, message) = each(
+    (concat([[0xff, 0xfe], "G", [0]]), "it's in UTF-16, so save it as UTF-8"),
+    (concat(["GPL\rMIT"]), "a marker has a CR in it, so save it with LF or CR LF line endings"),
+    (
+      concat(["GPL\n", [0xef, 0xbb, 0xbf], "MIT"]),
+      "a marker has a byte order mark in it, as happens when files are joined",
+    ),
+  )
+  with_files(sample_image(), list, () => {
+    expect run_command("fw markers") == refusal(2, ["can't use markers: {message}"])
+  })
+}
+
 test "a reader that goes away ends the tool with 141" with scenarios {
   with_files(sample_image(), sample_markers, () => {
     process = start_command("fw markers")

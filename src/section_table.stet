@@ -38,6 +38,7 @@ pub fn table_end(entry_count: Int) -> Size {
 pub fn read(image: [u8]) -> List<Section> fails BadHeader {
   claim succeeds == has_whole_table(image)
   claim if succeeds { is_table_of(image, result) }
+  claim if fails BadHeader(reason) { applies(reason, image) }
 
   if not image.starts_with(magic) { fail :wrong_magic }
   if image.size < header_size { fail :cut_short }
@@ -71,5 +72,17 @@ pub spec fn is_table_of(image: [u8], sections: [Section]) -> Bool {
       and sections[i].start == image.load_le32(12 + 12 * i)
       and sections[i].end == sections[i].start + image.load_le32(16 + 12 * i)
       and sections[i].component == image.load_le32(20 + 12 * i)
+  }
+}
+
+spec fn applies(reason: BadHeader, image: [u8]) -> Bool {
+  has_magic = appears_at(image, "FWIM", 0)
+  match reason {
+    :wrong_magic => not has_magic
+    :unknown_version(found) =>
+      has_magic and image.size >= 12 and found == image.load_le32(4) and found != 1
+    :cut_short => has_magic
+      and (image.size < 12
+        or (image.load_le32(4) == 1 and image.size < 12 + 12 * Int(image.load_le32(8))))
   }
 }

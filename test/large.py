@@ -85,6 +85,28 @@ def everything_overlaps():
     assert all(f"overlaps section {n} " in line for n, line in enumerate(lines, 1))
 
 
+def with_markers_of_any_bytes(count):
+    """Searches for this many markers of 100 bytes, in an image that has only the last of them."""
+    rng = random.Random(2)
+    # Leaving out 0xef means that no marker has a byte order mark.
+    alphabet = [byte for byte in range(256) if byte not in b"\r\n\xef"]
+    markers = [bytes(rng.choices(alphabet, k=100)) for _ in range(count - 1)] + [b"G" * 100]
+    with open("small", "wb") as file:
+        file.write(header([(24, 100, 7)]) + markers[-1])
+    return run("small", markers)
+
+
+def long_lists():
+    """Such markers take a kilobyte of search tables for each byte, so 4.5 MB of them pass 4 GB."""
+    inside = blocks(with_markers_of_any_bytes(5_000))[0]
+    assert inside == [f'0x00000018  "{"G" * 100}"  section 0 (component 7)'], inside
+
+    done = with_markers_of_any_bytes(45_000)
+    refusal = "fw-notices: can't use markers: it's too large\n"
+    assert (done.returncode, done.stdout, done.stderr) == (2, "", refusal), done
+
+
 many_sections_and_markers()
 largest_offset()
 everything_overlaps()
+long_lists()
