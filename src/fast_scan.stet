@@ -17,6 +17,10 @@ pub type Searcher { pub readonly markers: [[u8]], automaton: multi_search.Search
 // Returns none if a marker is empty, or if the automaton would take more than 4 GB.
 pub fn Searcher.of(markers: [[u8]]) -> Searcher? {
   claim if result is some(searcher) { searcher.markers == markers }
+  claim if result is none {
+    markers.any(marker => marker.size == 0)
+      or multi_search.compile(markers, :longest, false) is none
+  }
 
   if markers.any(marker => marker.is_empty()) { return none }
   automaton = try multi_search.compile(markers, :longest, ignore_case: false)

@@ -9,6 +9,7 @@ import system
 import ./fast_scan
 import ./layout { Layout }
 import ./marker_list
+import ./plain_scan { Hit }
 import ./report
 import ./section_table
 
@@ -29,7 +30,72 @@ fn complain(exit_code: u8, message: Str) -> u8 {
   io.report(exit_code, "fw-notices: {system.unquoted_line(message)}")
 }
 
+fn rejection(reason: Str) -> Text { "fw-notices: image rejected: {reason}" }
+
+fn print_report(hits: [Hit], sections: Layout, markers: [[u8]]) {
+  proved require every hit in hits { hit.start < hit.end and hit.marker < markers.size }
+
+  io.with_stdout(add => report.write(hits, sections, markers, add))
+}
+
+// Whether these are the bytes that were read from the file that the command line gives as IMAGE.
+spec fn is_named_image(image: [u8]) -> Bool {
+  any cli.read<Options>(_, _, _, _, _) returned options {
+    any io.read(path, _) returned bytes { path == options.image.path() and bytes == image }
+  }
+}
+
+// The same for MARKERS.
+spec fn is_named_list(list: [u8]) -> Bool {
+  any cli.read<Options>(_, _, _, _, _) returned options {
+    any io.read(path, _) returned bytes { path == options.markers.path() and bytes == list }
+  }
+}
+
 fn main() -> u8 {
+  // The whole of each file is used.
+  claim before marker_list.read(list) { is_named_list(list) }
+  claim before Layout.of(image) { is_named_image(image) }
+
+  // The report is of an image that passed, with the hits of scanning all of it for every marker.
+  claim before report.write(hits, sections, markers, _) {
+    any fast_scan.scan(image, sought, _, _) returned found {
+      found == hits
+        and sought == markers
+        and (any marker_list.read(_) returned listed { listed == markers })
+        and any Layout.of(checked) returned passed {
+          checked == image and identical(passed, sections)
+        }
+    }
+  }
+
+  // A rejected image gets no report, and a line for each of its faults and no other.
+  claim if Layout.of failed { result == 1 and io.printed() == "".bytes }
+  claim after Layout.of(image) failed problem {
+    if problem is layout.BadTable(bad) {
+      every fault in bad.faults {
+        io.print_error(rejection(report.describe(fault, image.size))) called
+      }
+    }
+  }
+
+  claim before io.print_error(line) {
+    every Layout.of(image) failed problem {
+      if problem is layout.BadTable(bad) {
+        any fault in bad.faults { line == rejection(report.describe(fault, image.size)) }
+      }
+    }
+  }
+
+  // Nothing else stops a report, and the exit code says whether it was written.
+  claim Layout.of called
+    or cli.read<Options> failed
+    or (result == 2
+      and (io.read failed or marker_list.read failed or fast_scan.Searcher.of returned none))
+  claim after Layout.of(_) returned _ {
+    report.write called and result == if print_report failed { 3 } else { 0 }
+  }
+
   options = cli.read<Options>("fw-notices") catch e { return cli.report(e) }
 
   list = io.read(options.markers.path()) catch e { return complain(exit_bad_input, "{e}") }
@@ -47,12 +113,12 @@ fn main() -> u8 {
       layout.BadTable(bad) => bad.faults.map(fault => report.describe(fault, image.size))
     }
 
-    for reason in reasons { io.print_error("fw-notices: image rejected: {reason}") }
+    for reason in reasons { io.print_error(rejection(reason)) }
     return exit_rejected
   }
 
   hits = fast_scan.scan(image, markers, searcher, sections.by_offset)
-  io.with_stdout(add => report.write(hits, sections, markers, add)) catch e {
+  print_report(hits, sections, markers) catch e {
     return complain(exit_output_lost, "the report is incomplete: {e.text()}")
   }
 
