@@ -30,11 +30,11 @@ An image whose sections overlap or run past its end is rejected, and each offend
     $ head -c 130 example/demo.fw | out/fw-notices /dev/stdin example/markers.txt
     fw-notices: image rejected: section 3 (component 9) at 0x0000007c..0x0000009c runs past the image's end at 0x00000082
 
-Offsets count from the start of the image, and sections are numbered from 0 in the table's order. The exit code is 0 after a report, 1 for a rejected image, 2 for a bad command line, marker list or unreadable file, and 3 if the report couldn't be written.
+Offsets count from the start of the image, and sections are numbered from 0 in the table's order. The exit code is 0 after a report, 1 for a rejected image, 2 for a bad command line, marker list or unreadable file, and 3 if the report couldn't be written. If its reader goes away, as with `| head`, it's 141.
 
 ## The inputs
 
-**The marker list** has one marker on each line, matched byte for byte, case and spaces included. Blank lines and repeats are ignored. Markers that overlap in the image, such as `LGPL` and `GPL`, are each a hit.
+**The marker list** has one marker on each line, matched byte for byte, case and spaces included. Blank lines and repeats are ignored. Markers that overlap in the image, such as `LGPL` and `GPL`, are each a hit. Save it with LF or CR LF line endings. A list is refused if a marker has a stray CR or byte order mark in it, since it would look right and find nothing.
 
 **The image** has this layout, in which every number is an unsigned 32-bit little-endian integer.
 
@@ -44,16 +44,25 @@ Offsets count from the start of the image, and sections are numbered from 0 in t
 | Table | 12 for each section | Its offset, its length and its component id |
 | The rest | Any | The sections' bytes, with any padding between them |
 
-The whole image is held in memory. A gigabyte takes about a second with a few markers, and three with a thousand. Sections that have none of the markers' bytes, such as erased flash, aren't searched.
+The whole image is held in memory. A gigabyte takes about a second with a few markers, and three with a thousand. Sections that have none of the markers' bytes, such as erased flash, aren't searched. The search tables take up to a kilobyte for each byte of the markers, and a list that needs over 4 GB is refused.
 
 ## What's proved
 
+- The markers are exactly the list's lines that aren't blank, each once. A list is refused as empty, as UTF-16, or for a stray CR or byte order mark exactly when one of those is true of it, and the reason given is a true one.
 - The scan that skips sections gives exactly the hits of scanning every byte, and those are all the occurrences of the markers, each once, and nothing else.
 - A hit is credited exactly when it lies wholly inside a section, and to that section's component. It's classed as straddling exactly when a boundary falls within it. No hit is dropped or put in two classes.
 - Each component in the table has a count, which is the number of hits credited to it. It has no notice exactly when that's zero.
-- The table is read as laid out above. One whose header is good is rejected exactly when a section overlaps another, overlaps the header or table, or runs past the end. Every such entry is among the faults, and every fault is real.
+- The table is read as laid out above. One whose header is good is rejected exactly when a section overlaps another, overlaps the header or table, or runs past the end. Every such entry is among the faults, and every fault is real. A header is refused exactly when it's bad, and for a reason that's true of it.
+- The command scans the whole of the image that you named, for all the markers of the list that you named, and hands just those hits to the report.
+- A rejected image gets exit code 1 and nothing on standard output. If its table is at fault, a line is printed for each fault and for no other.
+- Every other image gets a report, unless the command line is bad, a file can't be read, or the list is refused, which the search library may also do. After a report the command returns 0, or 3 if writing it failed.
 - No input can crash the tool, short of running out of memory.
+
+The proofs stop where results become text. They rely on the search library's own proof, for which it checks its tables on every run, and they say nothing of time or memory.
 
 ## What's only tested
 
-Reading the marker list, accepting any list of ordinary size, printing the results and faults under the right words, and the exit codes. Whole reports are compared with a simple model's on generated images, and the built tool is run on 100,000 sections and on an image of over 4 GiB.
+- **The report's text:** that each hit and count is printed under the right heading, with the right offset, marker and sections, and in order. Whole reports are compared with a simple model's, on generated images and generated marker lists.
+- **A rejection's text:** that a fault's line names the right entries. On generated tables, valid or not, the printed lines have to name every offending entry and say nothing false. Every other refusal's message has a fixed example.
+- **Which lists are too large,** which the search library decides. The built tool has to accept a list of 0.5 MB and refuse one of 4.5 MB, both of random bytes.
+- **Real sizes and streams.** The built tool is run on 100,000 sections, an image of over 4 GiB, a pipe and a full disk.
