@@ -27,3 +27,16 @@ test "a CR that isn't part of a CR LF is refused, and not searched for" {
 test "two joined lists are refused if the second has a byte order mark" {
   expect read(concat([each("GPL\r\n", "GPL"), utf8_byte_order_mark, "MIT"])) fails :stray_mark
 }
+
+test "a list in UTF-16 is refused even if it has no byte order mark" {
+  expect read(each("G\0P\0L\0\n\0", "\0G\0P\0L\0\n")) fails BadList(_)
+}
+
+test "two joined lists are refused if the second is in UTF-16" {
+  expect read(concat([each("MIT\n", "MIT"), [0xff, 0xfe], "G\0P\0L\0"])) fails BadList(_)
+  expect read(concat([each("MIT\n", "MIT"), [0xfe, 0xff], "\0G\0P\0L\0\n"])) fails BadList(_)
+}
+
+test "the Ctrl-Z that `copy a+b` leaves on Windows is refused, and not searched for" {
+  expect read(concat([each("GPL\r\n", "GPL"), [0x1a]])) fails BadList(_)
+}
