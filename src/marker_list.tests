@@ -40,3 +40,69 @@ test "two joined lists are refused if the second is in UTF-16" {
 test "the Ctrl-Z that `copy a+b` leaves on Windows is refused, and not searched for" {
   expect read(concat([each("GPL\r\n", "GPL"), [0x1a]])) fails BadList(_)
 }
+
+// The rest plays a person who types some markers, saves them in one file or several, and joins
+// those. In UTF-16 only some of these letters have a NUL, and the last has an LF.
+table Letter | text: Str {
+  g          | "G"
+  copyright  | "©"
+  chinese    | "版"
+  above      | "上"
+}
+
+table Encoding | mark: [u8] {
+  utf8         | [0xef, 0xbb, 0xbf]
+  utf16_le     | [0xff, 0xfe]
+  utf16_be     | [0xfe, 0xff]
+  utf32_le     | [0xff, 0xfe, 0, 0]
+  utf32_be     | [0, 0, 0xfe, 0xff]
+}
+
+table Ending | text: Str {
+  lf         | "\n"
+  cr_lf      | "\r\n"
+  cr         | "\r"
+}
+
+type Word = List<Letter> where 1 <= it.size <= 3
+type Words = List<Word> where 1 <= it.size <= 3
+data Saved { words: Words, encoding: Encoding, has_mark: Bool, ending: Ending, has_ctrl_z: Bool }
+type Joined = List<Saved> where 1 <= it.size <= 3
+
+fn typed(word: Word) -> Text { word.map(letter => letter.text).join("") }
+
+fn encoded(char: Char, encoding: Encoding) -> List<u8> {
+  code = u16(Int(char))
+  match encoding {
+    :utf8 => concat(["{char}"])
+    :utf16_le => concat([code.le_bytes()])
+    :utf16_be => concat([code.be_bytes()])
+    :utf32_le => concat([u32(code).le_bytes()])
+    :utf32_be => concat([u32(code).be_bytes()])
+  }
+}
+
+fn bytes_of(file: Saved) -> List<u8> {
+  var bytes = List<u8>()
+  if file.has_mark { bytes.extend(file.encoding.mark) }
+  for word in file.words {
+    for char in (typed(word) + file.ending.text).chars {
+      bytes.extend(encoded(char, file.encoding))
+    }
+  }
+
+  if file.has_ctrl_z { bytes.push(0x1a) }
+  bytes
+}
+
+test "however a list was saved and joined, it's read as it was typed or else refused" (
+  files: Joined,
+) {
+  var markers = List<Text>()
+  for file in files {
+    for word in file.words { markers.push_unique(typed(word)) }
+  }
+
+  found = read_texts(files.flat_map(file => bytes_of(file))) catch BadList(_) { return }
+  expect found == markers
+}
