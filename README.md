@@ -34,7 +34,7 @@ Offsets count from the start of the image, and sections are numbered from 0 in t
 
 ## The inputs
 
-**The marker list** has one marker on each line, matched byte for byte, case and spaces included. Blank lines and repeats are ignored. Markers that overlap in the image, such as `LGPL` and `GPL`, are each a hit. Save it with LF or CR LF line endings. A list is refused if a marker has a stray CR or byte order mark in it, since it would look right and find nothing.
+**The marker list** has one marker on each line, matched byte for byte, case and spaces included. Blank lines and repeats are ignored. Markers that overlap in the image, such as `LGPL` and `GPL`, are each a hit. Save it as UTF-8, with LF or CR LF line endings. A list is refused if a marker has a stray CR, Ctrl-Z or byte order mark in it, or begins or ends with a NUL. Saving and joining files leave those, and the list would look right and give a wrong report. To find a UTF-16 string, leave off its outer NUL: the five bytes `G`, NUL, `P`, NUL, `L` find GPL in either byte order.
 
 **The image** has this layout, in which every number is an unsigned 32-bit little-endian integer.
 
@@ -48,7 +48,7 @@ The whole image is held in memory. A gigabyte takes about a second with a few ma
 
 ## What's proved
 
-- The markers are exactly the list's lines that aren't blank, each once. A list is refused as empty, as UTF-16, or for a stray CR or byte order mark exactly when one of those is true of it, and the reason given is a true one.
+- The markers are exactly the list's lines that aren't blank, each once. A list is refused as empty, for a UTF-16 byte order mark, or for one of the stray bytes above exactly when one of those is true of it, and the reason given is a true one.
 - The scan that skips sections gives exactly the hits of scanning every byte, and those are all the occurrences of the markers, each once, and nothing else.
 - A hit is credited exactly when it lies wholly inside a section, and to that section's component. It's classed as straddling exactly when a boundary falls within it. No hit is dropped or put in two classes.
 - Each component in the table has a count, which is the number of hits credited to it. It has no notice exactly when that's zero.
@@ -64,5 +64,6 @@ The proofs stop where results become text. They rely on the search library's own
 
 - **The report's text:** that each hit and count is printed under the right heading, with the right offset, marker and sections, and in order. Whole reports are compared with a simple model's, on generated images and generated marker lists.
 - **A rejection's text:** that a fault's line names the right entries. On generated tables, valid or not, the printed lines have to name every offending entry and say nothing false. Every other refusal's message has a fixed example.
+- **That those refusals are enough.** Generated lists, saved in UTF-8, UTF-16 or UTF-32 and joined, have to be read as they were typed or else refused.
 - **Which lists are too large,** which the search library decides. The built tool has to accept a list of 0.5 MB and refuse one of 4.5 MB, both of random bytes.
 - **Real sizes and streams.** The built tool is run on 100,000 sections, an image of over 4 GiB, a pipe and a full disk.

@@ -5,6 +5,9 @@ import ./images
 
 const sample_markers = "Copyright\nGPL\nMIT License\n"
 
+const outer_nul_message =
+  "a marker begins or ends with a NUL, so save it as UTF-8, or leave that NUL off"
+
 // The table ends at 0x3c. Section 3 is erased flash, and the last four bytes are padding.
 fn sample_image() -> List<u8> {
   images.with_table([(0x3c, 20, 7), (0x50, 10, 3), (0x5a, 11, 12), (0x65, 4, 9)], concat([
@@ -97,6 +100,11 @@ test "a list whose markers couldn't match says how to mend it" with scenarios {
       concat(["GPL\n", [0xef, 0xbb, 0xbf], "MIT"]),
       "a marker has a byte order mark in it, as happens when files are joined",
     ),
+    (
+      concat(["GPL\r\n", [0x1a]]),
+      "a marker has a Ctrl-Z in it, as happens when files are joined without copy /b",
+    ),
+    (concat(["G\0P\0L\0\n\0"]), outer_nul_message),
   )
   with_files(sample_image(), list, () => {
     expect run_command("fw markers") == refusal(2, ["can't use markers: {message}"])
@@ -120,6 +128,7 @@ table Content | bytes: [u8] {
   b           | "b"
   both        | "ab.a"
   words       | "b a©A"
+  wide        | "a\0b"
   erased      | [0xff, 0xff]
 }
 
@@ -129,16 +138,18 @@ type Rank = Int where 0 <= it <= 3
 // A part with no owner is padding. The table lists the others by rank, and then backward.
 data Part { content: Content, owner: Owner?, rank: Rank }
 
-// What markers are made of. NULs are in every header and table.
-table Symbol | bytes: [u8] | shown: Str {
-  a          | "a"         | "a"
-  b          | "b"         | "b"
-  capital_a  | "A"         | "A"
-  space      | " "         | " "
-  dot        | "."         | "."
-  copyright  | "©"         | "©"
-  erased     | [0xff]      | `\xff`
-  nul        | [0]         | `\x00`
+// What markers are made of. A 1 and NULs are in every header, and often end the table.
+table Symbol | bytes: [u8]  | shown: Str {
+  a          | "a"          | "a"
+  b          | "b"          | "b"
+  capital_a  | "A"          | "A"
+  space      | " "          | " "
+  dot        | "."          | "."
+  copyright  | "©"          | "©"
+  erased     | [0xff]       | `\xff`
+  nul        | [0]          | `\x00`
+  one        | [1]          | `\x01`
+  one_as_u32 | [1, 0, 0, 0] | `\x01\x00\x00\x00`
 }
 
 type Marker = List<Symbol> where it.size <= 3
@@ -233,16 +244,34 @@ fn write_list(file: ListFile) -> (List<u8>, List<Marker>) {
   (bytes, markers)
 }
 
-test "it matches for any list of markers" (parts: List<Part>, file: ListFile) with scenarios {
+fn has_outer_nul(marker: Marker) -> Bool {
+  bytes = bytes_of(marker)
+  bytes.starts_with([0]) or bytes.ends_with([0])
+}
+
+fn expect_right_report(parts: [Part], file: ListFile) {
   (list, markers) = write_list(file)
   (image, stdout) = model(parts, markers)
   with_files(image, list, () => {
     if markers.is_empty() {
       expect run_command("fw markers") == refusal(2, ["can't use markers: it has no markers"])
+    } else if markers.any(marker => has_outer_nul(marker)) {
+      expect run_command("fw markers") == refusal(2, ["can't use markers: {outer_nul_message}"])
     } else {
       expect run_command("fw markers") == CommandResult { stdout }
     }
   })
+}
+
+test "it matches for any list of markers" (parts: List<Part>, file: ListFile) with scenarios {
+  // A long list nearly always has an outer NUL, so it's also tried without those lines.
+  usable = ListFile {
+    ..file,
+    lines: file.lines.filter(line => not has_outer_nul(line.marker)),
+    unended_line: if has_outer_nul(file.unended_line) { [] } else { file.unended_line },
+  }
+
+  expect_right_report(parts, each(file, usable))
 }
 
 // An entry's offset is counted from the end of the table, so that it's often near a boundary.

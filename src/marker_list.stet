@@ -5,9 +5,14 @@ pub table BadList | message: LogLine {
   utf16           | "it's in UTF-16, so save it as UTF-8"
   stray_cr        | "a marker has a CR in it, so save it with LF or CR LF line endings"
   stray_mark      | "a marker has a byte order mark in it, as happens when files are joined"
+  stray_ctrl_z    | "a marker has a Ctrl-Z in it, as happens when files are joined without copy /b"
+  outer_nul       | "a marker begins or ends with a NUL, so save it as UTF-8, or leave that NUL off"
 }
 
 const utf8_byte_order_mark: [u8] = [0xef, 0xbb, 0xbf]
+const utf16_le_byte_order_mark: [u8] = [0xff, 0xfe]
+const utf16_be_byte_order_mark: [u8] = [0xfe, 0xff]
+const ctrl_z: u8 = 0x1a
 
 // Returns each marker once, in the order of the list. A marker is its line's exact bytes, spaces
 // included, and blank lines are left out.
@@ -34,18 +39,26 @@ pub fn read(list: [u8]) -> List<[u8]> {
   }
 
   // These lists would find nothing, and so pass for an image that has no notices.
-  if list.starts_with([0xff, 0xfe]) or list.starts_with([0xfe, 0xff]) { fail BadList.utf16 }
+  if list.starts_with(utf16_le_byte_order_mark) or list.starts_with(utf16_be_byte_order_mark) {
+    fail BadList.utf16
+  }
 
   var markers = List<[u8]>(), seen = Set<List<u8>>()
   lines = (list.strip_prefix(utf8_byte_order_mark) else list).lines()
   prove lines == lines_of(list)
+
+  // In UTF-16 every line ending has a NUL beside it, which shows even with no byte order mark. This
+  // comes before the test for a CR, whose advice wouldn't mend such a list.
+  if lines.any(line => line.first() == 0 or line.last() == 0) { fail BadList.outer_nul }
+
   for number, line in lines {
     invariant every i in 0..number { is_blank(lines[i]) or markers.has(lines[i]) }
     invariant every marker in markers {
       lines.has(marker)
         and not is_blank(marker)
         and not marker.has('\r')
-        and not marker.contains([0xef, 0xbb, 0xbf])
+        and not has_mark(marker)
+        and not marker.has(0x1a)
     }
 
     invariant every marker: List<u8> { seen.has(marker) == markers.has(marker) }
@@ -58,7 +71,8 @@ pub fn read(list: [u8]) -> List<[u8]> {
 
     // An editor doesn't show these, so the marker would look right and find nothing.
     if line.has('\r') { fail BadList.stray_cr }
-    if line.contains(utf8_byte_order_mark) { fail BadList.stray_mark }
+    if has_byte_order_mark(line) { fail BadList.stray_mark }
+    if line.has(ctrl_z) { fail BadList.stray_ctrl_z }
 
     seen.add(line)
     markers.push(line)
@@ -66,6 +80,12 @@ pub fn read(list: [u8]) -> List<[u8]> {
 
   if markers.is_empty() { fail BadList.no_markers }
   markers
+}
+
+fn has_byte_order_mark(line: [u8]) -> Bool {
+  line.contains(utf8_byte_order_mark)
+    or line.contains(utf16_le_byte_order_mark)
+    or line.contains(utf16_be_byte_order_mark)
 }
 
 // The format again, for claims. It has its own bytes, so that a slip in the code's shows.
@@ -77,12 +97,20 @@ spec fn is_blank(line: [u8]) -> Bool {
   every byte in line { byte is ' ' | '\t' | '\r' | '\n' | 12 }
 }
 
+spec fn has_mark(line: [u8]) -> Bool {
+  line.contains([0xef, 0xbb, 0xbf]) or line.contains([0xff, 0xfe]) or line.contains([0xfe, 0xff])
+}
+
 spec fn applies(reason: BadList, list: [u8]) -> Bool {
   match reason {
     :no_markers => every line in lines_of(list) { is_blank(line) }
     :utf16 => appears_at(list, [0xff, 0xfe], 0) or appears_at(list, [0xfe, 0xff], 0)
     :stray_cr => any line in lines_of(list) { not is_blank(line) and line.has('\r') }
-    :stray_mark => any line in lines_of(list) { line.contains([0xef, 0xbb, 0xbf]) }
+    :stray_mark => any line in lines_of(list) { has_mark(line) }
+    :stray_ctrl_z => any line in lines_of(list) { line.has(0x1a) }
+    :outer_nul => any line in lines_of(list) {
+      line.size > 0 and (line[0] == 0 or line[line.size - 1] == 0)
+    }
   }
 }
 

@@ -29,16 +29,22 @@ test "two joined lists are refused if the second has a byte order mark" {
 }
 
 test "a list in UTF-16 is refused even if it has no byte order mark" {
-  expect read(each("G\0P\0L\0\n\0", "\0G\0P\0L\0\n")) fails BadList(_)
+  expect read(each("G\0P\0L\0\n\0", "\0G\0P\0L\0\n", "G\0\r\0\n\0", "G\0P\0L\0")) fails :outer_nul
+  expect read([0x72, 0x48, 0, '\n']) fails :outer_nul  // 版, in big-endian
+}
+
+test "a marker may be a UTF-16 string, without its outer NUL" {
+  expect read_texts("GPL\nG\0P\0L\n") == ["GPL", "G\0P\0L"]
 }
 
 test "two joined lists are refused if the second is in UTF-16" {
-  expect read(concat([each("MIT\n", "MIT"), [0xff, 0xfe], "G\0P\0L\0"])) fails BadList(_)
-  expect read(concat([each("MIT\n", "MIT"), [0xfe, 0xff], "\0G\0P\0L\0\n"])) fails BadList(_)
+  expect read(concat([each("MIT\n", "MIT"), [0xff, 0xfe], "G\0P\0L\0"])) fails :outer_nul
+  expect read(concat([each("MIT\n", "MIT"), [0xfe, 0xff], "\0G\0P\0L\0\n"])) fails :outer_nul
+  expect read(concat(["MIT\n", each([0xff, 0xfe], [0xfe, 0xff]), [0x48, 0x72]])) fails :stray_mark
 }
 
 test "the Ctrl-Z that `copy a+b` leaves on Windows is refused, and not searched for" {
-  expect read(concat([each("GPL\r\n", "GPL"), [0x1a]])) fails BadList(_)
+  expect read(concat([each("GPL\r\n", "GPL"), [0x1a]])) fails :stray_ctrl_z
 }
 
 // The rest plays a person who types some markers, saves them in one file or several, and joins

@@ -88,8 +88,8 @@ def everything_overlaps():
 def with_markers_of_any_bytes(count):
     """Searches for this many markers of 100 bytes, in an image that has only the last of them."""
     rng = random.Random(2)
-    # Leaving out 0xef means that no marker has a byte order mark.
-    alphabet = [byte for byte in range(256) if byte not in b"\r\n\xef"]
+    # With these bytes left out, no marker has a byte order mark, a Ctrl-Z or an outer NUL.
+    alphabet = [byte for byte in range(256) if byte not in b"\r\n\xef\xfe\x1a\0"]
     markers = [bytes(rng.choices(alphabet, k=100)) for _ in range(count - 1)] + [b"G" * 100]
     with open("small", "wb") as file:
         file.write(header([(24, 100, 7)]) + markers[-1])
