@@ -2,6 +2,7 @@
 """Runs the built program, $PROGRAM, on large images. It runs in an empty folder."""
 import os
 import random
+import resource
 import struct
 import subprocess
 from collections import Counter
@@ -106,7 +107,24 @@ def long_lists():
     assert (done.returncode, done.stdout, done.stderr) == (2, "", refusal), done
 
 
+def every_marker_is_found():
+    """A list of 100,000 known notices, all of them in the image, takes well under a second."""
+    markers = [b"Copyright (c) %06d" % n for n in range(100_000)]
+    body = b"\0".join(markers)
+    with open("notices", "wb") as file:
+        file.write(header([(24, len(body), 7)]) + body)
+    before = resource.getrusage(resource.RUSAGE_CHILDREN).ru_utime
+    inside = blocks(run("notices", markers))[0]
+    seconds = resource.getrusage(resource.RUSAGE_CHILDREN).ru_utime - before
+    assert inside == [
+        f'0x{24 + 21 * n:08x}  "{marker.decode()}"  section 0 (component 7)'
+        for n, marker in enumerate(markers)
+    ]
+    assert seconds < 3, f"it took {seconds:.1f} s"
+
+
 many_sections_and_markers()
 largest_offset()
 everything_overlaps()
 long_lists()
+every_marker_is_found()
