@@ -1,0 +1,92 @@
+#!/usr/bin/env python3
+"""Checks that the time of the built program, $PROGRAM, grows about as its input does.
+
+Each shape makes some parts of the input grow together, so that a cost of one times another shows.
+It returns the sections' bytes, the markers, and the number of hits that the report has to list.
+"""
+import os
+import resource
+import struct
+import subprocess
+
+GROWTH = 16
+
+
+def notices(n):
+    return [b"Copyright %07d" % k for k in range(n)]
+
+
+def markers_all_found(n):
+    return [b" ".join(notices(n))], notices(n), n
+
+
+def markers_that_start_with_others(n):
+    markers = notices(n) + [b"Copy", b"Copyright"] + [notice + b" Inc" for notice in notices(n)]
+    return [b" Inc ".join(notices(n)) + b" Inc"], markers, 4 * n
+
+
+def markers_of_many_lengths(n):
+    markers = [notice + b"." * (k % 50) for k, notice in enumerate(notices(n))]
+    return [b" ".join(markers)], markers, n
+
+
+def one_long_marker(n):
+    marker = b"".join(b"%d " % k for k in range(n)) + b"end"
+    return [marker], [marker], 1
+
+
+def one_marker_found_often(n):
+    return [notices(1)[0] * n], notices(n), n
+
+
+def a_component_for_each_marker(n):
+    return notices(n), notices(n), n
+
+
+def sections_to_skip(n):
+    return [part for notice in notices(n) for part in (notice, b"\xff" * 16)], notices(n), n
+
+
+def hits_that_straddle(n):
+    return [part for notice in notices(n) for part in (notice[:4], notice[4:])], notices(n), n
+
+
+def cpu_seconds():
+    usage = resource.getrusage(resource.RUSAGE_CHILDREN)
+    return usage.ru_utime + usage.ru_stime
+
+
+def seconds_for(sections, markers, hit_count):
+    with open("image", "wb") as file:
+        file.write(b"FWIM" + struct.pack("<II", 1, len(sections)))
+        offset = 12 + 12 * len(sections)
+        for component, section in enumerate(sections):
+            file.write(struct.pack("<III", offset, len(section), component))
+            offset += len(section)
+        file.writelines(sections)
+    with open("markers", "wb") as file:
+        file.write(b"\n".join(markers))
+
+    before = cpu_seconds()
+    report = subprocess.check_output([os.environ["PROGRAM"], "image", "markers"])
+    assert report.count(b"\n  0x") == hit_count
+    return cpu_seconds() - before
+
+
+too_slow = []
+for shape in [
+    markers_all_found,
+    markers_that_start_with_others,
+    markers_of_many_lengths,
+    one_long_marker,
+    one_marker_found_often,
+    a_component_for_each_marker,
+    sections_to_skip,
+    hits_that_straddle,
+]:
+    small, large = (seconds_for(*shape(n)) for n in (4_000, 4_000 * GROWTH))
+    # A cost that grows with the square takes 256 times as long. The slack is for caches and noise.
+    if large > 4 * GROWTH * small + 0.5:
+        too_slow.append(f"{shape.__name__} went from {small:.2f} s to {large:.2f} s")
+
+assert not too_slow, f"with {GROWTH} times the input,\n" + "\n".join(too_slow)
