@@ -66,4 +66,4 @@ The proofs stop where results become text. They rely on the search library's own
 - **A rejection's text:** that a fault's line names the right entries. On generated tables, valid or not, the printed lines have to name every offending entry and say nothing false. Every other refusal's message has a fixed example.
 - **That those refusals are enough.** Generated lists, saved in UTF-8, UTF-16 or UTF-32 and joined, have to be read as they were typed or else refused.
 - **Which lists are too large,** which the search library decides. The built tool has to accept a list of 0.5 MB and refuse one of 4.5 MB, both of random bytes.
-- **Real sizes and streams.** The built tool is run on 100,000 sections, an image of over 4 GiB, a pipe and a full disk.
+- **Real sizes and streams.** The built tool is run on 100,000 sections, 100,000 markers, an image of over 4 GiB, a pipe and a full disk. Its time has to grow about as the numbers of markers, hits and sections do.

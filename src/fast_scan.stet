@@ -6,6 +6,7 @@ part proofs/fast_scan
 import extra/multi_search
 import ./byte_set { ByteSet }
 import ./plain_scan { Hit }
+import ./prefix_table { PrefixTable }
 import ./section_table { Section }
 
 // The markers, prepared for searching.
@@ -51,6 +52,7 @@ pub fn scan(image: [u8], markers: [[u8]], searcher: Searcher, sections: [Section
   // The markers at an offset are those that the longest one there starts with. This has them for
   // each marker that's been found so far.
   var prefixes = List.filled(markers.size, List<Size>())
+  prefix_table = PrefixTable.of(markers)
 
   all_skips = skips(image, markers, sections)
   for index, skip in all_skips {
@@ -73,7 +75,7 @@ pub fn scan(image: [u8], markers: [[u8]], searcher: Searcher, sections: [Section
       prove every start in at..=longest.start { plain_scan.scan.after(start).hits == hits }
 
       if prefixes[longest.index].is_empty() {
-        prefixes[longest.index] = plain_scan.markers_starting(markers[longest.index], markers)
+        prefixes[longest.index] = prefix_table.markers_starting(markers[longest.index])
       }
 
       proof longest_decides(image, markers, longest.start, longest.index)
