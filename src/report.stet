@@ -10,6 +10,18 @@ import ./section_table { Section }
 pub fn write(hits: [Hit], sections: Layout, markers: [[u8]], add: fn([u8]) fails io.Error) {
   proved require every hit in hits { hit.start < hit.end and hit.marker < markers.size }
 
+  // Every hit is classed, and the counts are of all the credited ones, for the whole table.
+  claim before Findings.of(classed, within) { classed == hits and identical(within, sections) }
+  claim before findings.count_by_component(credited, table) {
+    table == sections.table and any Findings.of(_, _) returned all { credited == all.credited }
+  }
+
+  claim before findings.without_notice(judged) {
+    any findings.count_by_component(_, _) returned counted { identical(judged, counted) }
+  }
+
+  claim if succeeds { findings.without_notice called }
+
   found = Findings.of(hits, sections)
   names = markers.map(marker => quoted(marker))
 
