@@ -203,13 +203,17 @@ fn model(parts: [Part], markers: [Marker]) -> (List<u8>, Text) {
     block("Hits", inside),
     block("Straddling a section boundary, counted for no component", straddling),
     block("Outside every section, counted for no component", outside),
-    block("Components", ids.map(id => "component {id}: {counts[id].with_noun("hit", "hits")}")),
+    block("Components", ids.map(id => "component {id}: {hit_count(counts[id])}")),
     block(
       "Components with no notice",
       ids.filter(id => counts[id] == 0).map(id => "component {id}"),
     ),
   ]
   (image, blocks.join("\n"))
+}
+
+fn hit_count(count: Int) -> Text {
+  if count == 1 { "1 hit" } else { "{count} hits" }
 }
 
 fn block(heading: Str, lines: [Text]) -> Text {
@@ -219,6 +223,15 @@ fn block(heading: Str, lines: [Text]) -> Text {
 test "the whole report matches a simple model" (parts: List<Part>) with scenarios {
   (image, stdout) = model(parts, [[:a, :b, :a], [:a, :b], [:b]])
   with_files(image, "aba\nab\nb", () => {
+    expect run_command("fw markers") == CommandResult { stdout }
+  })
+}
+
+test "a count of a thousand has no comma, like the report's other numbers" with scenarios {
+  parts = List.filled(200, Part { content: :both, owner: some(1), rank: 0 })
+  (image, stdout) = model(parts, [[:b], [:dot], [:a], [:dot, :a]])
+  expect stdout.contains("component 1: 1000 hits")
+  with_files(image, "b\n.\na\n.a", () => {
     expect run_command("fw markers") == CommandResult { stdout }
   })
 }
