@@ -30,7 +30,8 @@ test "two joined lists are refused if the second has a byte order mark" {
 
 test "a list in UTF-16 is refused even if it has no byte order mark" {
   expect read(each("G\0P\0L\0\n\0", "\0G\0P\0L\0\n", "G\0\r\0\n\0", "G\0P\0L\0")) fails :outer_nul
-  expect read([0x72, 0x48, 0, '\n']) fails :outer_nul  // 版, in big-endian
+  expect read([0x72, 0x48, 0, '\n']) fails :outer_nul              // 版, in big-endian
+  expect read([0x48, 0x72, '\n', 0, 0x48, 0x72]) fails :outer_nul  // two, in little-endian
 }
 
 test "a marker may be a UTF-16 string, without its outer NUL" {
@@ -101,9 +102,7 @@ fn bytes_of(file: Saved) -> List<u8> {
   bytes
 }
 
-test "however a list was saved and joined, it's read as it was typed or else refused" (
-  files: Joined,
-) {
+fn expect_typed_or_refused(files: [Saved]) {
   var markers = List<Text>()
   for file in files {
     for word in file.words { markers.push_unique(typed(word)) }
@@ -111,4 +110,23 @@ test "however a list was saved and joined, it's read as it was typed or else ref
 
   found = read_texts(files.flat_map(file => bytes_of(file))) catch BadList(_) { return }
   expect found == markers
+}
+
+test "however a list was saved and joined, it's read as typed or else refused" (files: Joined) {
+  expect_typed_or_refused(files)
+}
+
+// A longer list nearly always has several reasons to be refused, which would hide a missing one.
+test "so is every list of one letter, alone or after a plain one" {
+  file = Saved {
+    words: [[each(Letter.all)]],
+    encoding: each(Encoding.all),
+    has_mark: each(false, true),
+    ending: each(Ending.all),
+    has_ctrl_z: each(false, true),
+  }
+
+  plain = Saved { words: [[:g]], encoding: :utf8, has_mark: false, ending: :lf, has_ctrl_z: false }
+  expect_typed_or_refused([file])
+  expect_typed_or_refused([plain, file])
 }
