@@ -2,6 +2,7 @@
 
 ## Open questions
 - **What are the real bytes of the maker's layout?** SPEC.md names the parts, but no magic, widths or byte order. The layout in README.md is our choice, so a real image will be rejected until src/section_table.stet is matched to it.
+- **Should a short marker be refused, or warned about?** Any hit counts as a notice, and `©`, which example/markers.txt has, is in random bytes about 16 times a megabyte. So with it a large compressed component is never listed as having no notice. We search for what the list says, and README.md advises long markers.
 - **Does a hit in no section at all count?** Padding between sections belongs to no component, so such a hit counts for none. It's listed under a heading of its own.
 - **Should a component with no notice fail the run?** We take it as a finding and not an error, so the exit code is 0.
 - **Should case matter?** Markers match byte for byte, so "Copyright" doesn't find "COPYRIGHT". List both.

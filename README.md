@@ -34,7 +34,9 @@ Offsets count from the start of the image, and sections are numbered from 0 in t
 
 ## The inputs
 
-**The marker list** has one marker on each line, matched byte for byte, case and spaces included. Blank lines and repeats are ignored. Markers that overlap in the image, such as `LGPL` and `GPL`, are each a hit. Save it as UTF-8, with LF or CR LF line endings. A list is refused if a marker has a stray CR, Ctrl-Z or byte order mark in it, or begins or ends with a NUL. Saving and joining files leave those, and the list would look right and give a wrong report. To find a UTF-16 string, leave off its outer NUL: the five bytes `G`, NUL, `P`, NUL, `L` find GPL in either byte order.
+**The marker list** has one marker on each line, matched byte for byte, case and spaces included. Blank lines and repeats are ignored. Markers that overlap in the image, such as `LGPL` and `GPL`, are each a hit. A short marker also turns up by chance in code or compressed data, and counts as a notice: the example's `©` about 16 times in a megabyte, and `GPL` once in 16 MB. So prefer long ones for a real image.
+
+Save the list as UTF-8, with LF or CR LF line endings. A list is refused if a marker has a stray CR, Ctrl-Z or byte order mark in it, or begins or ends with a NUL. Saving and joining files leave those, and the list would look right and give a wrong report. To find a UTF-16 string, leave off its outer NUL: the five bytes `G`, NUL, `P`, NUL, `L` find GPL in either byte order.
 
 **The image** has this layout, in which every number is an unsigned 32-bit little-endian integer.
 
@@ -44,7 +46,7 @@ Offsets count from the start of the image, and sections are numbered from 0 in t
 | Table | 12 for each section | Its offset, its length and its component id |
 | The rest | Any | The sections' bytes, with any padding between them |
 
-The whole image is held in memory. A gigabyte takes about a second with a few markers, and three with a thousand. Sections that have none of the markers' bytes, such as erased flash, aren't searched. The search tables take up to a kilobyte for each byte of the markers, and a list that needs over 4 GB is refused.
+The whole image is held in memory. A gigabyte takes about a second with a few markers, and three with a thousand. Sections that have none of the markers' bytes, such as erased flash, aren't searched. The search tables take up to a kilobyte for each byte of the markers, and a list that needs over 4 GB is refused. Each hit can cost a pass over the longest marker, which shows only with millions of hits.
 
 ## What's proved
 
