@@ -50,7 +50,7 @@ The whole image is held in memory. A gigabyte takes about a second with a few ma
 
 ## What's proved
 
-- The markers are exactly the list's lines that aren't blank, each once. A list is refused as empty, for a UTF-16 byte order mark, or for one of the stray bytes above exactly when one of those is true of it, and the reason given is a true one.
+- The markers are exactly the list's lines that aren't blank, each once. A list is refused as empty, for a UTF-16 byte order mark, for a stray CR, Ctrl-Z or byte order mark, or for a NUL at either end of a marker, exactly when one of those is true of it, and the reason given is a true one.
 - The scan that skips sections gives exactly the hits of scanning every byte, and those are all the occurrences of the markers, each once, and nothing else.
 - A hit is credited exactly when it lies wholly inside a section, and to that section's component. It's classed as straddling exactly when a boundary falls within it. No hit is dropped or put in two classes.
 - Each component in the table has a count, which is the number of hits credited to it. It has no notice exactly when that's zero.
@@ -66,6 +66,6 @@ The proofs stop where results become text. They rely on the search library's own
 
 - **The report's text:** that each hit and count is printed under the right heading, with the right offset, marker and sections, and in order. Whole reports are compared with a simple model's, on generated images and generated marker lists.
 - **A rejection's text:** that a fault's line names the right entries. On generated tables, valid or not, the printed lines have to name every offending entry and say nothing false. Every other refusal's message has a fixed example.
-- **That those refusals are enough.** Generated lists, saved in UTF-8, UTF-16 or UTF-32 and joined, have to be read as they were typed or else refused.
+- **That a badly saved list is refused.** Generated lists whose lines all have endings, saved in UTF-8, UTF-16 or UTF-32 and joined, have to be read as they were typed or else refused.
 - **Which lists are too large,** which the search library decides. The built tool has to accept a list of 0.5 MB and refuse one of 4.5 MB, both of random bytes.
 - **Real sizes and streams.** The built tool is run on 100,000 sections, 100,000 markers, an image of over 4 GiB, a pipe and a full disk. Its time has to grow about as the numbers of markers, hits and sections do.
