@@ -1,27 +1,37 @@
 # Notes
 
 ## Open questions
-- **What are the real bytes of the maker's layout?** SPEC.md names the parts, but no magic, widths or byte order. The layout in README.md is our choice, so a real image will be rejected until src/section_table.stet is matched to it.
-- **Should a short marker be refused, or warned about?** Any hit counts as a notice, and `©`, which example/markers.txt has, is in random bytes about 16 times a megabyte. So with it a large compressed component is never listed as having no notice. We search for what the list says, and README.md advises long markers.
-- **Does a hit in no section at all count?** Padding between sections belongs to no component, so such a hit counts for none. It's listed under a heading of its own.
-- **Should a component with no notice fail the run?** We take it as a finding and not an error, so the exit code is 0.
-- **Should case matter?** Markers match byte for byte, so "Copyright" doesn't find "COPYRIGHT". List both.
-- **Does anyone need a marker that has a CR, a Ctrl-Z or a byte order mark in it, or a NUL at either end?** We refuse such a list, since those are nearly always left by an editor or by joining files, and the report is then wrong. So a marker can't ask for the NUL that ends a C string. A way to write any byte, such as `\xNN`, would allow them all. One UTF-16 list still gets through: a single line with no line ending or byte order mark, and no NUL at either end.
+None.
 
 ## Rules that must always hold
 1. No notice is missed or made up: the hits are exactly those of scanning every byte, whichever sections were skipped.
 2. A component is credited only with hits that lie wholly inside one of its sections, and with all of those.
 3. A hit that straddles a section boundary counts for no component, and is still listed.
-4. A component's count is the number of hits listed for it, and it's listed as having no notice exactly when that's zero.
+4. A component's count is the number of hits listed for it, those in fragments included, and it's listed as having no notice exactly when that's zero.
 5. An image whose sections overlap or run past its end gets no report. Every offending entry is named, and no innocent one.
 6. No image, however damaged, crashes the tool.
+7. Every passage is the image's own bytes, from within one section of the component that it's listed for.
+8. Every credited hit lies in exactly one passage, so a component's hits under notices and fragments add up to its count.
+9. A report without `--notices` shows nothing of passages: it lists each hit, in the five blocks that README.md shows.
 
 ## Other rules
 - A section that starts inside the header or the table is rejected too.
 - The table may be in any order, and may be empty.
 - An empty section overlaps nothing and makes no boundary, but its component is reported. It's rejected only if its offset is past the end of the image.
 - A hit that crosses between two sections of the same component still counts for none, and so does one that's partly in padding.
+- A hit that's outside every section counts for none, and is listed under a heading of its own.
+- A component with no notice, or with only fragments, leaves the exit code 0.
+- A short marker is searched for as listed, with no warning.
 - An entry that overlaps several others is named with at least one of them, and not with every one.
 - A marker list is refused if it has no markers or begins with a UTF-16 byte order mark, since it would make every component seem to lack a notice. So is one whose search tables would pass 4 GB, which takes megabytes of markers.
-- A marker list may have CR LF line endings, and may begin with a UTF-8 byte order mark. It's refused if any other CR, or any other byte order mark of UTF-8 or UTF-16, would be part of a marker. It has no comments, so a marker may begin with `#`.
-- In the report, a marker's control characters and any bytes that aren't UTF-8 are shown as `\xNN`.
+- A marker list may have CR LF line endings, and may begin with a UTF-8 byte order mark. It's refused if any other CR, or any other byte order mark of UTF-8 or UTF-16, would be part of a marker. It has no escapes or comments, so a marker may begin with `#`.
+- A UTF-16 list is accepted, and read as its bytes, if it's a single line with no line ending, byte order mark or outer NUL.
+- In the report, the control characters of a marker or a passage, tabs included, and any bytes that aren't UTF-8 are shown as `\xNN`.
+- A passage is a credited hit's own bytes, whatever they are, and the unbroken text of its section on either side: at most 100 bytes before the hit and 200 after its end. Text is tabs, printable ASCII, and whole valid UTF-8 characters from U+00A0 up.
+- A passage never adds part of a character. So if a hit begins or ends inside one, as a Latin-1 `©` does in a UTF-8 `©`, its passage stops on that side, with no `...`.
+- Passages that share a byte become one, however long. Those that only touch stay apart.
+- A straddling or outside hit has no passage and is counted in none, though its bytes may show in another hit's.
+- A passage under 10 bytes, or under `--shortest N`, is a fragment. N is from 1 to 1000, and needs `--notices`, or the exit code is 2.
+- `...` goes before or after a passage's quotes if a whole text character of the same section is next to it on that side.
+- A component's passages that print alike, dots included, share a line, with their lowest offset and the sum of their hits. Lines are in order of component id, and then of offset.
+- A component has only fragments if it has passages and none is a notice.
