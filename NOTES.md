@@ -31,7 +31,7 @@ None.
 - A passage never adds part of a character. So if a hit begins or ends inside one, as a Latin-1 `©` does in a UTF-8 `©`, its passage stops on that side, with no `...`.
 - Passages that share a byte become one, however long. Those that only touch stay apart.
 - A straddling or outside hit has no passage and is counted in none, though its bytes may show in another hit's.
-- A passage under 10 bytes, or under `--shortest N`, is a fragment. N is from 1 to 1000, and needs `--notices`, or the exit code is 2.
+- A passage under 10 bytes, or under `--shortest N`, is a fragment. N is from 1 to 1000, and needs `--notices`, or the exit code is 2. If the option is repeated, only its last N is read.
 - `...` goes before or after a passage's quotes if a whole text character of the same section is next to it on that side.
 - A component's passages that print alike, dots included, share a line, with their lowest offset and the sum of their hits. Lines are in order of component id, and then of offset.
 - A component has only fragments if it has passages and none is a notice.

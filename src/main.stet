@@ -1,4 +1,4 @@
-// fw-notices IMAGE MARKERS
+// fw-notices [--notices [--shortest N]] IMAGE MARKERS
 
 // This covers every module that the tool uses, so no image or list can crash it.
 must not panic
@@ -17,13 +17,25 @@ const exit_rejected = 1
 const exit_bad_input = 2
 const exit_output_lost = 3
 
+const default_shortest = 10
+
+type Shortest = Int where 1 <= it <= 1000
+
 // Reports the copyright and license markers in a firmware image, by component.
 data Options {
-  image: cli.File,    // the firmware image
-  markers: cli.File,  // a file with one marker on each line
+  image: cli.File,      // the firmware image
+  markers: cli.File,    // a file with one marker on each line
+  notices: Bool,        // show the text around the hits, by component
+  shortest: Shortest?,  // with --notices, the fewest bytes in a notice, in place of 10
+} where notices or shortest is none, "--shortest needs --notices"
+
+Options is cli.Cli {
+  image as "IMAGE", markers as "MARKERS", shortest as "--shortest N"
 }
 
-Options is cli.Cli { image as "IMAGE", markers as "MARKERS" }
+fn Options.form(self) -> report.Form {
+  if @notices { :notices(@shortest else default_shortest) } else { :hits }
+}
 
 // Prints the message on standard error, with any control characters escaped, and returns the code.
 fn complain(exit_code: u8, message: Str) -> u8 {
@@ -32,10 +44,10 @@ fn complain(exit_code: u8, message: Str) -> u8 {
 
 fn rejection(reason: Str) -> Text { "fw-notices: image rejected: {reason}" }
 
-fn print_report(hits: [Hit], sections: Layout, markers: [[u8]]) {
+fn print_report(hits: [Hit], sections: Layout, markers: [[u8]], image: [u8], form: report.Form) {
   proved require every hit in hits { hit.start < hit.end and hit.marker < markers.size }
 
-  io.with_stdout(add => report.write(hits, sections, markers, add))
+  io.with_stdout(add => report.write(hits, sections, markers, image, form, add))
 }
 
 // Whether these are the bytes that were read from the file that the command line gives as IMAGE.
@@ -58,7 +70,7 @@ fn main() -> u8 {
   claim before Layout.of(image) { is_named_image(image) }
 
   // The report is of an image that passed, with the hits of scanning all of it for every marker.
-  claim before report.write(hits, sections, markers, _) {
+  claim before report.write(hits, sections, markers, _, _, _) {
     any fast_scan.scan(image, sought, _, _) returned found {
       found == hits
         and sought == markers
@@ -118,7 +130,7 @@ fn main() -> u8 {
   }
 
   hits = fast_scan.scan(image, markers, searcher, sections.by_offset)
-  print_report(hits, sections, markers) catch e {
+  print_report(hits, sections, markers, image, options.form()) catch e {
     return complain(exit_output_lost, "the report is incomplete: {e.text()}")
   }
 

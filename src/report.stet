@@ -3,11 +3,23 @@
 import io
 import ./findings { Findings }
 import ./layout { Fault, Layout }
+import ./notices { Line, Listing }
+import ./passages
 import ./plain_scan { Hit }
 import ./section_table { Section }
 
+// How the credited hits are shown: each by itself, or in the passages of text around them.
+pub type Form = hits | notices(shortest: Int)
+
 // Passes the report to `add`, a line at a time.
-pub fn write(hits: [Hit], sections: Layout, markers: [[u8]], add: fn([u8]) fails io.Error) {
+pub fn write(
+  hits: [Hit],
+  sections: Layout,
+  markers: [[u8]],
+  image: [u8],
+  form: Form,
+  add: fn([u8]) fails io.Error,
+) {
   proved require every hit in hits { hit.start < hit.end and hit.marker < markers.size }
 
   // Every hit is classed, and the counts are of all the credited ones, for the whole table.
@@ -24,10 +36,21 @@ pub fn write(hits: [Hit], sections: Layout, markers: [[u8]], add: fn([u8]) fails
 
   found = Findings.of(hits, sections)
   names = markers.map(marker => quoted(marker))
+  listing: Listing? = match form {
+    :hits => none
+    :notices(shortest) => Listing.of(passages.around_all(found.credited, image), image, shortest)
+  }
 
-  add("Hits: {found.credited.size}\n")
-  for credit in found.credited {
-    add("  {address(credit.hit.start)}  {names[credit.hit.marker]}  {label(credit.section)}\n")
+  if listing is some(listed) {
+    add("Notices: {listed.notices.size}\n")
+    for line in listed.notices { add(passage_line(line)) }
+    add("\nFragments, too short to trust: {listed.fragments.size}\n")
+    for line in listed.fragments { add(passage_line(line)) }
+  } else {
+    add("Hits: {found.credited.size}\n")
+    for credit in found.credited {
+      add("  {address(credit.hit.start)}  {names[credit.hit.marker]}  {label(credit.section)}\n")
+    }
   }
 
   add("\nStraddling a section boundary, counted for no component: {found.straddling.size}\n")
@@ -41,14 +64,29 @@ pub fn write(hits: [Hit], sections: Layout, markers: [[u8]], add: fn([u8]) fails
 
   counts = findings.count_by_component(found.credited, sections.table)
   add("\nComponents: {counts.size}\n")
-  for id, count in counts {
-    add("  component {id}: {count} {if count == 1 { "hit" } else { "hits" }}\n")
-  }
+  for id, count in counts { add("  component {id}: {hit_count(count)}\n") }
 
   missing = findings.without_notice(counts)
   add("\nComponents with no notice: {missing.size}\n")
   for id in missing { add("  component {id}\n") }
+
+  if listing is some(listed) {
+    add("\nComponents with only fragments: {listed.with_only_fragments.size}\n")
+    for id in listed.with_only_fragments { add("  component {id}\n") }
+  }
 }
+
+fn passage_line(line: Line) -> Text {
+  Line { excerpt, offset, hits } = line
+  words = "{dots(excerpt.is_cut_before)}{quoted(excerpt.bytes)}{dots(excerpt.is_cut_after)}"
+  "  component {excerpt.component}  {address(offset)}  {hit_count(hits)}  {words}\n"
+}
+
+fn dots(is_cut: Bool) -> Str {
+  if is_cut { "..." } else { "" }
+}
+
+fn hit_count(count: Int) -> Text { "{count} {if count == 1 { "hit" } else { "hits" }}" }
 
 pub fn describe(fault: Fault, image_size: Size) -> Text {
   match fault {
@@ -66,16 +104,16 @@ fn extent(section: Section) -> Text {
   "{label(section)} at {address(section.start)}..{address(section.end)}"
 }
 
-// Puts a marker in quotes, with \xNN for each byte that isn't UTF-8 or could upset a terminal.
-fn quoted(marker: [u8]) -> Text {
+// Puts the bytes in quotes, with \xNN for each byte that isn't UTF-8 or could upset a terminal.
+fn quoted(bytes: [u8]) -> Text {
   var text = "\"", at = 0
-  while at < marker.size {
-    if marker.decode_char(at) is some((char, size)) and not char.is_unsafe_to_print() {
+  while at < bytes.size {
+    if bytes.decode_char(at) is some((char, size)) and not char.is_unsafe_to_print() {
       if char is '"' | '\\' { text.push('\\') }
       text.push_char(char)
       at += size
     } else {
-      text.add("\\x{marker[at].hex(2)}")
+      text.add("\\x{bytes[at].hex(2)}")
       at += 1
     }
   }
