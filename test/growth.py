@@ -3,8 +3,10 @@
 
 Each shape makes some parts of the input grow together, so that a cost of one times another shows.
 It returns the sections' bytes, the markers, and the number of hits that the report has to list.
+It's timed with and without --notices.
 """
 import os
+import re
 import resource
 import struct
 import subprocess
@@ -51,12 +53,21 @@ def hits_that_straddle(n):
     return [part for notice in notices(n) for part in (notice[:4], notice[4:])], notices(n), n
 
 
+def components_with_only_fragments(n):
+    return [b"GPL", b"GPL-2.0-only"] * n, [b"GPL"], 2 * n
+
+
+def passages_that_are_joined_late(n):
+    """Each euro sign has a passage of one byte, until the next GPL's text reaches back over it."""
+    return [("€" * 7 + "GPL").encode() * n], [b"\x82", b"GPL"], 8 * n
+
+
 def cpu_seconds():
     usage = resource.getrusage(resource.RUSAGE_CHILDREN)
     return usage.ru_utime + usage.ru_stime
 
 
-def seconds_for(sections, markers, hit_count):
+def seconds_for(options, sections, markers, hit_count):
     with open("image", "wb") as file:
         file.write(b"FWIM" + struct.pack("<II", 1, len(sections)))
         offset = 12 + 12 * len(sections)
@@ -68,8 +79,9 @@ def seconds_for(sections, markers, hit_count):
         file.write(b"\n".join(markers))
 
     before = cpu_seconds()
-    report = subprocess.check_output([os.environ["PROGRAM"], "image", "markers"])
-    assert report.count(b"\n  0x") == hit_count
+    report = subprocess.check_output([os.environ["PROGRAM"], *options, "image", "markers"])
+    in_passages = sum(map(int, re.findall(rb"  (\d+) hits?  ", report)))
+    assert report.count(b"\n  0x") + in_passages == hit_count
     return cpu_seconds() - before
 
 
@@ -83,10 +95,14 @@ for shape in [
     a_component_for_each_marker,
     sections_to_skip,
     hits_that_straddle,
+    components_with_only_fragments,
+    passages_that_are_joined_late,
 ]:
-    small, large = (seconds_for(*shape(n)) for n in (4_000, 4_000 * GROWTH))
-    # A cost that grows with the square takes 256 times as long. The slack is for caches and noise.
-    if large > 4 * GROWTH * small + 0.5:
-        too_slow.append(f"{shape.__name__} went from {small:.2f} s to {large:.2f} s")
+    for options in [], ["--notices"]:
+        small, large = (seconds_for(options, *shape(n)) for n in (4_000, 4_000 * GROWTH))
+        # A cost that grows with the square takes 256 times as long. The slack is for caches and
+        # noise.
+        if large > 4 * GROWTH * small + 0.5:
+            too_slow.append(f"{shape.__name__} {options} went from {small:.2f} s to {large:.2f} s")
 
 assert not too_slow, f"with {GROWTH} times the input,\n" + "\n".join(too_slow)

@@ -13,16 +13,17 @@ def header(entries):
     return b"FWIM" + struct.pack("<II", 1, len(entries)) + table
 
 
-def run(image, markers):
+def run(image, markers, *options):
     with open("markers", "wb") as file:
         file.write(b"\n".join(markers))
-    done = subprocess.run([os.environ["PROGRAM"], image, "markers"], capture_output=True, text=True)
+    command = [os.environ["PROGRAM"], *options, image, "markers"]
+    done = subprocess.run(command, capture_output=True, encoding="utf-8")
     os.remove(image)
     return done
 
 
 def blocks(done):
-    """Returns the lines under each of the report's five headings."""
+    """Returns the lines under each of the report's headings."""
     assert done.returncode == 0, done.stderr
     return [[line.strip() for line in block.splitlines()[1:]] for block in done.stdout.split("\n\n")]
 
@@ -62,16 +63,23 @@ def many_sections_and_markers():
     ]
 
 
-def largest_offset():
+def with_largest_offset(*options):
     """A section at the largest offset that the table can hold, so that it ends past 4 GiB."""
     last = 0xFFFF_FFFF
     with open("sparse", "wb") as file:
         file.write(header([(36, last - 36, 1), (last, 7, last)]))
         file.seek(last)
         file.write(b"the GPL")
-    inside, _, _, _, missing = blocks(run("sparse", [b"GPL"]))
+    return blocks(run("sparse", [b"GPL"], *options))
+
+
+def largest_offset():
+    inside, _, _, _, missing = with_largest_offset()
     assert inside == ['0x100000003  "GPL"  section 1 (component 4294967295)'], inside
     assert missing == ["component 1"], missing
+
+    fragments = with_largest_offset("--notices")[1]
+    assert fragments == ['component 4294967295  0xffffffff  1 hit  "the GPL"'], fragments
 
 
 def everything_overlaps():
@@ -123,8 +131,37 @@ def every_marker_is_found():
     assert seconds < 3, f"it took {seconds:.1f} s"
 
 
+def notices_in(body, marker):
+    """Returns the notices of an image with one section, which have to take seconds at most."""
+    with open("one", "wb") as file:
+        file.write(header([(24, len(body), 7)]) + body)
+    before = resource.getrusage(resource.RUSAGE_CHILDREN).ru_utime
+    notices = blocks(run("one", [marker], "--notices"))[0]
+    seconds = resource.getrusage(resource.RUSAGE_CHILDREN).ru_utime - before
+    assert seconds < 8, f"it took {seconds:.1f} s"
+    return notices
+
+
+def a_million_hits():
+    """They take about a second, in one line of text or in a million, alike or not."""
+    count = 1_000_000
+    for unit, marker in [("GPL ", "GPL"), ("©", "©")]:
+        line = unit * count
+        notices = notices_in(line.encode(), marker.encode())
+        assert notices == [f'component 7  0x00000018  {count} hits  "{line}"']
+
+    notices = notices_in(b"GPL-2.0-only\n" * count, b"GPL")
+    assert notices == [f'component 7  0x00000018  {count} hits  "GPL-2.0-only"']
+
+    notices = notices_in(b"".join(b"GPL %07d\n" % n for n in range(count)), b"GPL")
+    assert notices == [
+        f'component 7  0x{24 + 12 * n:08x}  1 hit  "GPL {n:07}"' for n in range(count)
+    ]
+
+
 many_sections_and_markers()
 largest_offset()
 everything_overlaps()
 long_lists()
 every_marker_is_found()
+a_million_hits()
