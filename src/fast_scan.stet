@@ -46,6 +46,7 @@ pub fn scan(image: [u8], markers: [[u8]], searcher: Searcher, sections: [Section
   proved require searcher.markers == markers
   claim same as plain_scan.scan
   claim every hit in result { plain_scan.is_real(hit, image, markers) }
+  claim plain_scan.are_by_offset(result)
 
   var hits = List<Hit>(), at: Size = 0
 
@@ -59,12 +60,14 @@ pub fn scan(image: [u8], markers: [[u8]], searcher: Searcher, sections: [Section
     invariant at == if index == 0 { 0 } else { all_skips[index - 1].end }
     invariant hits == plain_scan.scan.after(at).hits
     invariant are_prefixes(prefixes, markers)
+    invariant plain_scan.are_by_offset(hits) and every hit in hits { hit.start < at }
 
     // No hit has a byte in the skipped part, so none is cut off by stopping there.
     while searcher.find(image[..skip.start], at) is some(longest) {
       invariant at <= skip.start
       invariant hits == plain_scan.scan.after(at).hits
       invariant are_prefixes(prefixes, markers)
+      invariant plain_scan.are_by_offset(hits) and every hit in hits { hit.start < at }
 
       proof cut_loses_nothing(image, markers, skip)
       prove has_no_hits(image, markers, at, longest.start)

@@ -59,6 +59,13 @@ pub fn Findings.of(hits: [Hit], sections: Layout) -> Findings {
       and not straddles(credit.hit, sections.table)
   }
 
+  // The credited hits stay in order.
+  claim if plain_scan.are_by_offset(hits) {
+    every j in 0..result.credited.size {
+      every i in 0..j { result.credited[i].hit.start <= result.credited[j].hit.start }
+    }
+  }
+
   // No hit is dropped or listed twice.
   claim result.credited.size + result.straddling.size + result.outside.size == hits.size
 

@@ -46,6 +46,8 @@ fn rejection(reason: Str) -> Text { "fw-notices: image rejected: {reason}" }
 
 fn print_report(hits: [Hit], sections: Layout, markers: [[u8]], image: [u8], form: report.Form) {
   proved require every hit in hits { hit.start < hit.end and hit.marker < markers.size }
+  proved require plain_scan.are_by_offset(hits)
+  proved require every section in sections.table { section.end <= image.size }
 
   io.with_stdout(add => report.write(hits, sections, markers, image, form, add))
 }
@@ -70,14 +72,22 @@ fn main() -> u8 {
   claim before Layout.of(image) { is_named_image(image) }
 
   // The report is of an image that passed, with the hits of scanning all of it for every marker.
-  claim before report.write(hits, sections, markers, _, _, _) {
+  claim before report.write(hits, sections, markers, shown, _, _) {
     any fast_scan.scan(image, sought, _, _) returned found {
       found == hits
+        and image == shown
         and sought == markers
         and (any marker_list.read(_) returned listed { listed == markers })
         and any Layout.of(checked) returned passed {
           checked == image and identical(passed, sections)
         }
+    }
+  }
+
+  // It's in the form that the command line asks for.
+  claim before report.write(_, _, _, _, form, _) {
+    any cli.read<Options>(_, _, _, _, _) returned options {
+      form == if options.notices { :notices(options.shortest else 10) } else { :hits }
     }
   }
 

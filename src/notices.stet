@@ -14,6 +14,37 @@ pub data Listing { notices: List<Line>, fragments: List<Line>, with_only_fragmen
 
 // The passages have to be in order of offset. One of under `shortest` bytes is a fragment.
 pub fn Listing.of(found: [Passage], image: [u8], shortest: Int) -> Listing {
+  proved require can_list(found, image)
+
+  // Each passage is on a line, and no line is made up.
+  claim every passage in found {
+    if passage.end - passage.start < shortest {
+      any line in result.fragments { shows(line.excerpt, passage, image) }
+    } else {
+      any line in result.notices { shows(line.excerpt, passage, image) }
+    }
+  }
+
+  claim every line in result.notices {
+    is_real(line, found, image) and line.excerpt.bytes.size >= shortest
+  }
+
+  claim every line in result.fragments {
+    is_real(line, found, image) and line.excerpt.bytes.size < shortest
+  }
+
+  // No hit is lost, counted twice or moved to another component.
+  claim every id: u32 {
+    hits_of(id, result.notices) + hits_of(id, result.fragments) == passages.hits_of(id, found)
+  }
+
+  claim every id: u32 {
+    result.with_only_fragments.has(id)
+      == ((any passage in found { passage.section.component == id }) and every passage in found {
+        if passage.section.component == id { passage.end - passage.start < shortest }
+      })
+  }
+
   var lines = gathered(found, image)
   lines.sort_by_int(line => line.excerpt.component)
 
@@ -24,8 +55,23 @@ pub fn Listing.of(found: [Passage], image: [u8], shortest: Int) -> Listing {
 
 // Returns a line for each different excerpt, in the order of their first passages.
 fn gathered(found: [Passage], image: [u8]) -> List<Line> {
+  proved require can_list(found, image)
+  claim every passage in found {
+    any line in result { shows(line.excerpt, passage, image) }
+  }
+
+  claim every line in result { is_real(line, found, image) }
+  claim every id: u32 { hits_of(id, result) == passages.hits_of(id, found) }
+
   var lines = Map<Excerpt, Line>()
-  for passage in found {
+  for index, passage in found {
+    invariant every key, line in lines { line.excerpt == key and is_real(line, found, image) }
+    invariant every i in 0..index { lines.has(excerpt_of(found[i], image)) }
+    invariant lines.values().sum(line => line.hits) == found[..index].sum(passage => passage.hits)
+    invariant every id: u32 {
+      hits_of(id, lines.values()) == passages.hits_of(id, found[..index])
+    }
+
     excerpt = excerpt_of(passage, image)
     edit line = lines.get_or_insert(excerpt, Line { excerpt, offset: passage.start, hits: 0 })
     line.hits += passage.hits
@@ -35,6 +81,9 @@ fn gathered(found: [Passage], image: [u8]) -> List<Line> {
 }
 
 fn excerpt_of(passage: Passage, image: [u8]) -> Excerpt {
+  proved require passages.is_in_section(passage, image)
+  claim shows(result, passage, image)
+
   Passage { section, start, end, .. } = passage
   Excerpt {
     component: section.component,
@@ -45,7 +94,37 @@ fn excerpt_of(passage: Passage, image: [u8]) -> Excerpt {
 }
 
 fn components_only_in(fragments: [Line], notices: [Line]) -> List<u32> {
+  claim every id: u32 {
+    result.has(id)
+      == (fragments.any(line => line.excerpt.component == id)
+        and not notices.any(line => line.excerpt.component == id))
+  }
+
   with_notice = Set.of(notices.map(line => line.excerpt.component))
   with_fragment = Set.of(fragments.map(line => line.excerpt.component))
   with_fragment.keys().filter(id => not with_notice.has(id))
+}
+
+pub spec fn can_list(found: [Passage], image: [u8]) -> Bool {
+  (every passage in found { passages.is_in_section(passage, image) })
+    and found.sum(passage => passage.hits) <= 1 << 56
+}
+
+spec fn shows(excerpt: Excerpt, passage: Passage, image: [u8]) -> Bool {
+  Passage { section, start, end, .. } = passage
+  passages.is_in_section(passage, image)
+    and excerpt.component == section.component
+    and excerpt.bytes == image[start..end]
+    and excerpt.is_cut_before == text_run.ends_with_char(image[section.start..start])
+    and excerpt.is_cut_after == text_run.starts_with_char(image[end..section.end])
+}
+
+spec fn is_real(line: Line, found: [Passage], image: [u8]) -> Bool {
+  any passage in found {
+    passage.start == line.offset and shows(line.excerpt, passage, image)
+  }
+}
+
+pub spec fn hits_of(component: u32, lines: [Line]) -> Int {
+  lines.sum(line => if line.excerpt.component == component { Int(line.hits) } else { 0 })
 }

@@ -77,3 +77,9 @@ pub spec fn are_in_order(hits: [Hit]) -> Bool {
     }
   }
 }
+
+pub spec fn are_by_offset(hits: [Hit]) -> Bool {
+  every j in 0..hits.size {
+    every i in 0..j { hits[i].start <= hits[j].start }
+  }
+}

@@ -21,6 +21,8 @@ pub fn write(
   add: fn([u8]) fails io.Error,
 ) {
   proved require every hit in hits { hit.start < hit.end and hit.marker < markers.size }
+  proved require plain_scan.are_by_offset(hits)
+  proved require every section in sections.table { section.end <= image.size }
 
   // Every hit is classed, and the counts are of all the credited ones, for the whole table.
   claim before Findings.of(classed, within) { classed == hits and identical(within, sections) }
@@ -33,6 +35,27 @@ pub fn write(
   }
 
   claim if succeeds { findings.without_notice called }
+
+  // Passages are listed just when they're asked for, and are those of all the credited hits.
+  claim (Listing.of called) == (form is :notices(_))
+  claim before passages.around_all(credited, bytes) {
+    bytes == image and any Findings.of(_, _) returned all { credited == all.credited }
+  }
+
+  claim before Listing.of(listed, bytes, shortest) {
+    bytes == image
+      and form == :notices(shortest)
+      and any passages.around_all(_, _) returned all { listed == all }
+  }
+
+  // A component's hits under notices and fragments add up to its count.
+  claim after findings.count_by_component(_, _) returned counted {
+    every Listing.of(_, _, _) returned listed {
+      every id, count in counted {
+        notices.hits_of(id, listed.notices) + notices.hits_of(id, listed.fragments) == count
+      }
+    }
+  }
 
   found = Findings.of(hits, sections)
   names = markers.map(marker => quoted(marker))
