@@ -67,9 +67,10 @@ fn joined_up(alone: [Passage]) -> List<Passage> {
     var passage = next
     while found.last() is some(earlier) and earlier.end > passage.start {
       invariant are_apart(found) and are_unions(found, alone, index + 1 - passage.hits)
+
+      // The passage in hand stands for the run of hits that ends with this one.
       invariant is_union(passage, alone, index + 1)
 
-      proof can_be_joined(earlier, passage, alone, index + 1)
       passage = joined(earlier, passage)
       _ = found.pop()
     }

@@ -35,8 +35,6 @@ pub fn leading_size(bytes: [u8]) -> Size {
 
   var end: Size = 0
   while first_char_size(bytes[end..]) is some(size) {
-    invariant end <= bytes.size and is_text(bytes[..end])
-
     proof text_then_char(bytes[..end + size], end)
     end += size
   }

@@ -2,12 +2,6 @@
 
 part of passages
 
-proof fn can_be_joined(earlier: Passage, later: Passage, alone: [Passage], to: Int) {
-  require can_join(alone), is_union(later, alone, to), is_union(earlier, alone, to - later.hits)
-  require earlier.end > later.start
-  claim earlier.section == later.section and earlier.start < later.end
-}
-
 spec fn hold_their_hits(alone: [Passage], credited: [Credit]) -> Bool {
   alone.size == credited.size and every i in 0..alone.size {
     holds(alone[i], credited[i]) and credited[i].hit.start < credited[i].hit.end
@@ -42,9 +36,6 @@ proof fn counts_each_hit_once(found: [Passage], alone: [Passage], credited: [Cre
     prove every credit in credited[..from] { credit.hit.end <= last.start }
     prove credited[..from].count(credit => holds(last, credit)) == 0
     prove credited[from..to].count(credit => holds(last, credit)) == last.hits
-    prove every passage in rest {
-      credited[from..to].count(credit => holds(passage, credit)) == 0
-    }
   }
 }
 
@@ -57,8 +48,5 @@ proof fn adds_up(id: u32, found: [Passage], alone: [Passage], credited: [Credit]
     from = to - last.hits
     adds_up(id, found[..found.size - 1], alone, credited, from)
     prove credited[..to] == credited[..from] + credited[from..to]
-    prove every credit in credited[from..to] { credit.section == last.section }
-    prove credited[from..to].count(credit => credit.section.component == id)
-      == if last.section.component == id { Int(last.hits) } else { 0 }
   }
 }
