@@ -29,6 +29,12 @@ mv out expected
 cat fw | expect_exit 0 "$PROGRAM" /dev/stdin markers
 diff expected out
 
+# An option's value isn't taken for one of the two files that the tool may read.
+expect_exit 0 "$PROGRAM" --notices --shortest 7 fw markers
+expect_text out 'Notices: 1'
+expect_exit 0 "$PROGRAM" fw --shortest 8 markers --notices
+expect_text out 'Notices: 0'
+
 head -c 30 fw > truncated
 expect_exit 1 "$PROGRAM" truncated markers
 expect_text err 'section 0 (component 7) at 0x00000018..0x0000001f runs past'
