@@ -1,7 +1,7 @@
 # Notes
 
 ## Open questions
-None.
+- With `--ignore-case --notices`, should a passage be respelled? The ticket for `--ignore-case` says that the report spells every hit as the list does, but rule 7 says that a passage is the image's own bytes. Rule 7 is kept, since a respelled passage would quote a notice that doesn't ship. So a search for `Copyright` misses a passage that says `COPYRIGHT`, unless that search ignores case too.
 
 ## Rules that must always hold
 1. No notice is missed or made up: the hits are exactly those of scanning every byte, whichever sections were skipped.
@@ -13,6 +13,8 @@ None.
 7. Every passage is the image's own bytes, from within one section of the component that it's listed for.
 8. Every credited hit lies in exactly one passage, so a component's hits under notices and fragments add up to its count.
 9. A report without `--notices` shows nothing of passages: it lists each hit, in the five blocks that README.md shows.
+10. With `--ignore-case`, retyping any of the list's letters from A to Z in the other case changes no offset and no count.
+11. Without `--ignore-case`, a marker matches only its own bytes, and markers that differ in case are different markers.
 
 ## Other rules
 - A section that starts inside the header or the table is rejected too.
@@ -21,6 +23,9 @@ None.
 - A hit that crosses between two sections of the same component still counts for none, and so does one that's partly in padding.
 - A hit that's outside every section counts for none, and is listed under a heading of its own.
 - A component with no notice, or with only fragments, leaves the exit code 0.
+- With `--ignore-case`, each letter from A to Z in a marker matches that letter in either case, and every other byte matches only itself. That goes by bytes, so it also covers the letters of a UTF-16 marker.
+- With `--ignore-case`, markers that differ only in the case of those letters are repeats. The first keeps its spelling and its place in the list.
+- A line that lists a hit spells it as the list does, whatever its case in the image. A passage keeps the image's case, so passages that differ in case don't share a line.
 - A short marker is searched for as listed, with no warning.
 - An entry that overlaps several others is named with at least one of them, and not with every one.
 - A marker list is refused if it has no markers or begins with a UTF-16 byte order mark, since it would make every component seem to lack a notice. So is one whose search tables would pass 4 GB, which takes megabytes of markers.
