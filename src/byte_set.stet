@@ -1,15 +1,26 @@
 // A set of byte values, which can be looked for with vector instructions.
 
+import ./letter_case
+
 // There's one bit for each value, so that the set fits in a vector register.
 pub type ByteSet { bits: [u8; 32] }
 
-// Returns the set of all the bytes that any of the strings has.
-pub fn ByteSet.of(strings: [[u8]]) -> ByteSet {
-  claim every byte: u8 { result.has(byte) == strings.any(string => string.has(byte)) }
+// Returns the set of all the bytes that match a byte of any of the strings.
+pub fn ByteSet.of(strings: [[u8]], ignore_case: Bool) -> ByteSet {
+  claim every byte: u8 {
+    result.has(byte) == any string in strings { letter_case.has_match(string, byte, ignore_case) }
+  }
 
   var set = ByteSet { bits: [0; 32] }
   for string in strings {
-    for byte in string { set.add(byte) }
+    for byte in string {
+      if ignore_case {
+        set.add(byte.lower_ascii())
+        set.add(byte.upper_ascii())
+      } else {
+        set.add(byte)
+      }
+    }
   }
 
   set

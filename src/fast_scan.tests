@@ -1,5 +1,12 @@
 // With so few bytes to choose from, markers often overlap, nest and repeat.
-type Letter = u8 where 'a' <= it <= 'c'
+table Letter | byte: u8 {
+  a          | 'a'
+  b          | 'b'
+  c          | 'c'
+  capital_a  | 'A'
+  capital_b  | 'B'
+}
+
 type Marker = List<Letter> where 1 <= it.size <= 4
 
 // No marker has an 'x', so a piece that's all filler can be skipped.
@@ -8,11 +15,14 @@ type Few = Int where 0 <= it <= 3
 
 fn section(start: Size, end: Size) -> Section { Section { number: 0, start, end, component: 0 } }
 
-fn bytes_of(letters: [Letter]) -> List<u8> { letters.map(letter => u8(letter)) }
+fn bytes_of(letters: [Letter]) -> List<u8> { letters.map(letter => letter.byte) }
 
 fn expect_same_hits(image: [u8], markers: [[u8]], sections: [Section] = []) {
-  searcher = Searcher.of(markers) else panic("the markers are small and not empty")
-  expect scan(image, markers, searcher, sections) == plain_scan.scan(image, markers)
+  for ignore_case in [false, true] {
+    searcher = Searcher.of(markers, ignore_case) else panic("the markers are small and not empty")
+    expect scan(image, markers, ignore_case, searcher, sections)
+      == plain_scan.scan(image, markers, ignore_case)
+  }
 }
 
 test "it finds what the plain scan does" (image: List<Letter>, markers: List<Marker>) {
@@ -23,7 +33,7 @@ test "it finds what the plain scan does" (image: List<Letter>, markers: List<Mar
 // The library searches in other ways once the text is long, or there are many needles.
 test "a long image, with few markers or many" {
   names = List.filled_by(each(1, 8, 64, 65, 150), i => "(c) {i}")
-  image = List.filled_by(60, i => "{"-".repeat(i)}(c) {i * 3}").join("")
+  image = List.filled_by(60, i => "{"-".repeat(i)}(c) {i * 3}, (C) {i}").join("")
   expect_same_hits(image, names.map(name => name.bytes))
 }
 
@@ -40,7 +50,9 @@ test "skipping changes no hit" (pieces: List<Piece>, markers: List<Marker>) {
   expect_same_hits(image, owned.map(marker => marker[..]), sections)
 }
 
-test "an empty marker is refused" { expect Searcher.of(["GPL".bytes, "".bytes]) is none }
+test "an empty marker is refused" {
+  expect Searcher.of(["GPL".bytes, "".bytes], ignore_case: each(false, true)) is none
+}
 
 test "an empty section doesn't cut a hit in two" {
   expect_same_hits("GPL", ["GPL".bytes], [section(1, 1)])
@@ -48,7 +60,21 @@ test "an empty section doesn't cut a hit in two" {
 
 test "a section is skipped unless it has a marker's byte, even from the middle of one" {
   sections = [section(0, 2), section(2, 3), section(3, 6), section(6, 9)]
-  expect skips("-GPL-----", ["GPL".bytes], sections)
+  expect skips("-GPL-----", ["GPL".bytes], sections, ignore_case: false)
     == [Skip { start: 6, end: 9 }, Skip { start: 9, end: 9 }]
   expect_same_hits("-GPL-----", ["GPL".bytes], sections)
+}
+
+test "when case is ignored, a section with a marker's letter in the other case isn't skipped" {
+  sections = [section(0, 3), section(3, 6)]
+  expect skips("gPl---", ["GpL".bytes], sections, ignore_case: true)
+    == [Skip { start: 3, end: 6 }, Skip { start: 6, end: 6 }]
+  expect_same_hits("gPl---", ["GpL".bytes], sections)
+}
+
+test "it pairs the same bytes as the plain scan, of all 256" {
+  bytes = List.filled_by(256, byte => u8(byte))
+  sections = List.filled_by(256, at => section(at, at + 1))
+  expect_same_hits(bytes, List.filled_by(256, at => bytes[at..at + 1]), sections)
+  for byte in bytes { expect_same_hits(bytes, [[byte][..]], sections) }
 }

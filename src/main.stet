@@ -73,7 +73,7 @@ fn main() -> u8 {
 
   // The report is of an image that passed, with the hits of scanning all of it for every marker.
   claim before report.write(hits, sections, markers, shown, _, _) {
-    any fast_scan.scan(image, sought, _, _) returned found {
+    any fast_scan.scan(image, sought, _, _, _) returned found {
       found == hits
         and image == shown
         and sought == markers
@@ -125,7 +125,7 @@ fn main() -> u8 {
     return complain(exit_bad_input, "can't use {options.markers.text()}: {e.message}")
   }
 
-  searcher = fast_scan.Searcher.of(markers)
+  searcher = fast_scan.Searcher.of(markers, ignore_case: false)
     else return complain(exit_bad_input, "can't use {options.markers.text()}: it's too large")
 
   image = io.read(options.image.path()) catch e { return complain(exit_bad_input, "{e}") }
@@ -139,7 +139,7 @@ fn main() -> u8 {
     return exit_rejected
   }
 
-  hits = fast_scan.scan(image, markers, searcher, sections.by_offset)
+  hits = fast_scan.scan(image, markers, ignore_case: false, searcher, sections.by_offset)
   print_report(hits, sections, markers, image, options.form()) catch e {
     return complain(exit_output_lost, "the report is incomplete: {e.text()}")
   }

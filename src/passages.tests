@@ -14,7 +14,7 @@ fn spans(sections: [[u8]], markers: [[u8]]) -> List<(Int, Int, Int)> {
   }
 
   image = images.with_table(entries, concat([body, "pad"]))
-  found = Findings.of(plain_scan.scan(image, markers), Layout.of(image))
+  found = Findings.of(plain_scan.scan(image, markers, ignore_case: false), Layout.of(image))
   around_all(found.credited, image)
     .map(passage => (passage.start - first, passage.end - first, Int(passage.hits)))
 }

@@ -1,33 +1,37 @@
 // The scan of every byte, which defines what the hits are.
 
+import ./letter_case { matches_at }
+
 // The marker with this index in the list is at the bytes from `start` up to but not including
 // `end`.
 pub data Hit { start: Size, end: Size, marker: Size }
 
 // Returns every hit, even those that overlap, by offset and then in the order of the list.
-pub fn scan(image: [u8], markers: [[u8]]) -> List<Hit> {
-  claim every hit in result { is_real(hit, image, markers) }
-  claim has_all_before(image.size, result, image, markers)
+pub fn scan(image: [u8], markers: [[u8]], ignore_case: Bool) -> List<Hit> {
+  claim every hit in result { is_real(hit, image, markers, ignore_case) }
+  claim has_all_before(image.size, result, image, markers, ignore_case)
   claim are_in_order(result)
 
   var hits = List<Hit>()
   for start in 0..image.size {
-    invariant every hit in hits { is_real(hit, image, markers) and hit.start < start }
+    invariant every hit in hits {
+      is_real(hit, image, markers, ignore_case) and hit.start < start
+    }
 
-    add_hits(start, markers_starting(image[start..], markers), markers, edit hits)
+    add_hits(start, markers_starting(image[start..], markers, ignore_case), markers, edit hits)
   }
 
   hits
 }
 
 // Returns the index of each marker that the bytes start with.
-pub fn markers_starting(bytes: [u8], markers: [[u8]]) -> List<Size> {
+pub fn markers_starting(bytes: [u8], markers: [[u8]], ignore_case: Bool) -> List<Size> {
   claim every index in result {
-    index < markers.size and appears_at(bytes, markers[index], 0)
+    index < markers.size and matches_at(bytes, markers[index], 0, ignore_case)
   }
 
   claim every index in 0..markers.size {
-    if appears_at(bytes, markers[index], 0) { result.has(index) }
+    if matches_at(bytes, markers[index], 0, ignore_case) { result.has(index) }
   }
 
   claim every j in 0..result.size {
@@ -36,7 +40,13 @@ pub fn markers_starting(bytes: [u8], markers: [[u8]]) -> List<Size> {
 
   var indexes = List<Size>()
   for index, marker in markers {
-    if bytes.starts_with(marker) { indexes.push(index) }
+    is_match = if ignore_case {
+      bytes.starts_with_no_case_ascii(marker)
+    } else {
+      bytes.starts_with(marker)
+    }
+
+    if is_match { indexes.push(index) }
   }
 
   indexes
@@ -52,16 +62,22 @@ pub fn add_hits(start: Size, indexes: [Size], markers: [[u8]], edit hits: List<H
   }
 }
 
-pub spec fn is_real(hit: Hit, image: [u8], markers: [[u8]]) -> Bool {
+pub spec fn is_real(hit: Hit, image: [u8], markers: [[u8]], ignore_case: Bool) -> Bool {
   hit.marker < markers.size
-    and appears_at(image, markers[hit.marker], hit.start)
+    and matches_at(image, markers[hit.marker], hit.start, ignore_case)
     and hit.end == hit.start + markers[hit.marker].size
 }
 
-pub spec fn has_all_before(end: Int, hits: [Hit], image: [u8], markers: [[u8]]) -> Bool {
+pub spec fn has_all_before(
+  end: Int,
+  hits: [Hit],
+  image: [u8],
+  markers: [[u8]],
+  ignore_case: Bool,
+) -> Bool {
   every start in 0..end {
     every index in 0..markers.size {
-      if appears_at(image, markers[index], start) {
+      if matches_at(image, markers[index], start, ignore_case) {
         any hit in hits { hit.start == start and hit.marker == index }
       }
     }

@@ -1,5 +1,5 @@
-fn found(image: Str, markers: [Str]) -> List<(Int, Int, Int)> {
-  hits = scan(image, markers.map(marker => marker.bytes))
+fn found(image: Str, markers: [Str], ignore_case: Bool = false) -> List<(Int, Int, Int)> {
+  hits = scan(image, markers.map(marker => marker.bytes), ignore_case)
   hits.map(hit => (Int(hit.start), Int(hit.end), Int(hit.marker)))
 }
 
@@ -13,3 +13,9 @@ test "markers that overlap, nest or start together are all hits" {
 }
 
 test "case matters" { expect found("gpl", ["GPL"]).is_empty() }
+
+test "when case is ignored, only the letters from A to Z have another" {
+  expect found("gpl Gpl", ["GPl"], ignore_case: true) == [(0, 3, 0), (4, 7, 0)]
+  expect found("aZ", ["Az"], ignore_case: true) == [(0, 2, 0)]
+  expect found("é \{ `", ["É", "[", "@"], ignore_case: true).is_empty()
+}
