@@ -68,7 +68,7 @@ spec fn is_named_list(list: [u8]) -> Bool {
 
 fn main() -> u8 {
   // The whole of each file is used.
-  claim before marker_list.read(list) { is_named_list(list) }
+  claim before marker_list.read(list, _) { is_named_list(list) }
   claim before Layout.of(image) { is_named_image(image) }
 
   // The report is of an image that passed, with the hits of scanning all of it for every marker.
@@ -77,7 +77,7 @@ fn main() -> u8 {
       found == hits
         and image == shown
         and sought == markers
-        and (any marker_list.read(_) returned listed { listed == markers })
+        and (any marker_list.read(_, _) returned listed { listed == markers })
         and any Layout.of(checked) returned passed {
           checked == image and identical(passed, sections)
         }
@@ -121,7 +121,7 @@ fn main() -> u8 {
   options = cli.read<Options>("fw-notices") catch e { return cli.report(e) }
 
   list = io.read(options.markers.path()) catch e { return complain(exit_bad_input, "{e}") }
-  markers = marker_list.read(list) catch e {
+  markers = marker_list.read(list, ignore_case: false) catch e {
     return complain(exit_bad_input, "can't use {options.markers.text()}: {e.message}")
   }
 

@@ -1,5 +1,7 @@
 // Reads the list of markers, which has one on each line.
 
+import ./letter_case { key_of }
+
 pub table BadList | message: LogLine {
   no_markers      | "it has no markers"
   utf16           | "it's in UTF-16, so save it as UTF-8"
@@ -15,11 +17,14 @@ const utf16_be_byte_order_mark: [u8] = [0xfe, 0xff]
 const ctrl_z: u8 = 0x1a
 
 // Returns each marker once, in the order of the list. A marker is its line's exact bytes, spaces
-// included, and blank lines are left out.
-pub fn read(list: [u8]) -> List<[u8]> {
+// included. Blank lines are left out, and so is a line that matches an earlier one.
+pub fn read(list: [u8], ignore_case: Bool) -> List<[u8]> {
+  // Of the lines that match each other, the first is kept, with its spelling and its place.
+  claim if succeeds { result == without_repeats(lines_of(list), ignore_case) }
+
   // No marker is lost, made up or searched for twice.
   claim if succeeds {
-    every line in lines_of(list) { is_blank(line) or result.has(line) }
+    every line in lines_of(list) { is_blank(line) or is_repeat(line, result, ignore_case) }
   }
 
   claim if succeeds {
@@ -28,7 +33,9 @@ pub fn read(list: [u8]) -> List<[u8]> {
 
   claim if succeeds {
     every j in 0..result.size {
-      every i in 0..j { result[i] != result[j] }
+      every i in 0..j {
+        key_of(result[i], ignore_case) != key_of(result[j], ignore_case)
+      }
     }
   }
 
@@ -52,7 +59,11 @@ pub fn read(list: [u8]) -> List<[u8]> {
   if lines.any(line => line.first() == 0 or line.last() == 0) { fail BadList.outer_nul }
 
   for number, line in lines {
-    invariant every i in 0..number { is_blank(lines[i]) or markers.has(lines[i]) }
+    invariant markers == without_repeats(lines[..number], ignore_case)
+    invariant every i in 0..number {
+      is_blank(lines[i]) or is_repeat(lines[i], markers, ignore_case)
+    }
+
     invariant every marker in markers {
       lines.has(marker)
         and not is_blank(marker)
@@ -61,20 +72,26 @@ pub fn read(list: [u8]) -> List<[u8]> {
         and not marker.has(0x1a)
     }
 
-    invariant every marker: List<u8> { seen.has(marker) == markers.has(marker) }
+    invariant every key: List<u8> {
+      seen.has(key) == any marker in markers { key_of(marker, ignore_case) == key }
+    }
+
     invariant every j in 0..markers.size {
-      every i in 0..j { markers[i] != markers[j] }
+      every i in 0..j {
+        key_of(markers[i], ignore_case) != key_of(markers[j], ignore_case)
+      }
     }
 
     proof trims_to_nothing(line)
-    if line.trim().is_empty() or seen.has(line) { continue }
+    key = letter_case.key(line, ignore_case)
+    if line.trim().is_empty() or seen.has(key) { continue }
 
     // An editor doesn't show these, so the marker would look right and find nothing.
     if line.has('\r') { fail BadList.stray_cr }
     if has_byte_order_mark(line) { fail BadList.stray_mark }
     if line.has(ctrl_z) { fail BadList.stray_ctrl_z }
 
-    seen.add(line)
+    seen.add(key)
     markers.push(line)
   }
 
@@ -95,6 +112,16 @@ spec fn lines_of(list: [u8]) -> List<List<u8>> {
 
 spec fn is_blank(line: [u8]) -> Bool {
   every byte in line { byte is ' ' | '\t' | '\r' | '\n' | 12 }
+}
+
+spec fn is_repeat(line: [u8], markers: [[u8]], ignore_case: Bool) -> Bool {
+  any marker in markers { key_of(marker, ignore_case) == key_of(line, ignore_case) }
+}
+
+spec fn without_repeats(lines: [[u8]], ignore_case: Bool) -> List<List<u8>> {
+  line = lines.last() else return []
+  earlier = without_repeats(lines[..lines.size - 1], ignore_case)
+  if is_blank(line) or is_repeat(line, earlier, ignore_case) { earlier } else { earlier + [line] }
 }
 
 spec fn has_mark(line: [u8]) -> Bool {

@@ -1,4 +1,9 @@
-fn read_texts(list: [u8]) -> List<Text> { read(list).map(marker => marker.utf8_lossy()) }
+fn read_texts(list: [u8], ignore_case: Bool = false) -> List<Text> {
+  read(list, ignore_case).map(marker => marker.utf8_lossy())
+}
+
+// The test is run both with and without ignoring case.
+fn read_each(list: [u8]) -> List<[u8]> { read(list, ignore_case: each(false, true)) }
 
 test "each line is a marker, spaces and all" {
   expect read_texts("Copyright\n (c) \n# ©") == ["Copyright", " (c) ", "# ©"]
@@ -8,30 +13,42 @@ test "blank lines and repeats are left out" {
   expect read_texts("\nGPL\n \t\nMIT\nGPL\ngpl\n") == ["GPL", "MIT", "gpl"]
 }
 
+test "when case is ignored, the first spelling of a marker is kept, in its place" {
+  expect read_texts("gplV3\nLGPL\ngpl\nGPL\nGPLv3\nGpl\n", ignore_case: true)
+    == ["gplV3", "LGPL", "gpl"]
+}
+
+test "markers that differ in any other way still aren't repeats" {
+  markers: List<Text> = ["É", "é", "[", "\{", "@", "`"]
+  expect read_texts(markers.join("\n"), ignore_case: true) == markers
+}
+
 test "a list that was saved on Windows has the same markers" {
   expect read_texts(concat([utf8_byte_order_mark, "GPL\r\n\r\nMIT\r\n"])) == ["GPL", "MIT"]
 }
 
-test "a marker needn't be UTF-8" { expect read([0xa9, '\n'])[0] == [0xa9] }
+test "a marker needn't be UTF-8" { expect read_each([0xa9, '\n'])[0] == [0xa9] }
 
 test "a list that could find nothing is refused" {
-  expect read(each("", "\n \n")) fails :no_markers
-  expect read([0xff, 0xfe, 'G', 0]) fails :utf16
-  expect read([0xfe, 0xff, 0, 'G']) fails :utf16
+  expect read_each(each("", "\n \n")) fails :no_markers
+  expect read_each([0xff, 0xfe, 'G', 0]) fails :utf16
+  expect read_each([0xfe, 0xff, 0, 'G']) fails :utf16
 }
 
 test "a CR that isn't part of a CR LF is refused, and not searched for" {
-  expect read(each("GPL\rMIT\r", "GPL\r\nMIT\r", "GPL\r\r\nMIT\r\r\n")) fails :stray_cr
+  expect read_each(each("GPL\rMIT\r", "GPL\r\nMIT\r", "GPL\r\r\nMIT\r\r\n")) fails :stray_cr
 }
 
 test "two joined lists are refused if the second has a byte order mark" {
-  expect read(concat([each("GPL\r\n", "GPL"), utf8_byte_order_mark, "MIT"])) fails :stray_mark
+  expect read_each(concat([each("GPL\r\n", "GPL"), utf8_byte_order_mark, "MIT"])) fails :stray_mark
 }
 
 test "a list in UTF-16 is refused even if it has no byte order mark" {
-  expect read(each("G\0P\0L\0\n\0", "\0G\0P\0L\0\n", "G\0\r\0\n\0", "G\0P\0L\0")) fails :outer_nul
-  expect read([0x72, 0x48, 0, '\n']) fails :outer_nul              // 版, in big-endian
-  expect read([0x48, 0x72, '\n', 0, 0x48, 0x72]) fails :outer_nul  // two, in little-endian
+  expect read_each(
+    each("G\0P\0L\0\n\0", "\0G\0P\0L\0\n", "G\0\r\0\n\0", "G\0P\0L\0")
+  ) fails :outer_nul
+  expect read_each([0x72, 0x48, 0, '\n']) fails :outer_nul              // 版, in big-endian
+  expect read_each([0x48, 0x72, '\n', 0, 0x48, 0x72]) fails :outer_nul  // two, in little-endian
 }
 
 test "a marker may be a UTF-16 string, without its outer NUL" {
@@ -39,13 +56,17 @@ test "a marker may be a UTF-16 string, without its outer NUL" {
 }
 
 test "two joined lists are refused if the second is in UTF-16" {
-  expect read(concat([each("MIT\n", "MIT"), [0xff, 0xfe], "G\0P\0L\0"])) fails :outer_nul
-  expect read(concat([each("MIT\n", "MIT"), [0xfe, 0xff], "\0G\0P\0L\0\n"])) fails :outer_nul
-  expect read(concat(["MIT\n", each([0xff, 0xfe], [0xfe, 0xff]), [0x48, 0x72]])) fails :stray_mark
+  expect read_each(concat([each("MIT\n", "MIT"), [0xff, 0xfe], "G\0P\0L\0"])) fails :outer_nul
+  expect read_each(concat([each("MIT\n", "MIT"), [0xfe, 0xff], "\0G\0P\0L\0\n"])) fails :outer_nul
+  expect read_each(concat([
+    "MIT\n",
+    each([0xff, 0xfe], [0xfe, 0xff]),
+    [0x48, 0x72],
+  ])) fails :stray_mark
 }
 
 test "the Ctrl-Z that `copy a+b` leaves on Windows is refused, and not searched for" {
-  expect read(concat([each("GPL\r\n", "GPL"), [0x1a]])) fails :stray_ctrl_z
+  expect read_each(concat([each("GPL\r\n", "GPL"), [0x1a]])) fails :stray_ctrl_z
 }
 
 // The rest plays a person who types some markers, saves them in one file or several, and joins
