@@ -1,4 +1,4 @@
-// fw-notices [--notices [--shortest N]] IMAGE MARKERS
+// fw-notices [--ignore-case] [--notices [--shortest N]] IMAGE MARKERS
 
 // This covers every module that the tool uses, so no image or list can crash it.
 must not panic
@@ -25,6 +25,7 @@ type Shortest = Int where 1 <= it <= 1000
 data Options {
   image: cli.File,      // the firmware image
   markers: cli.File,    // a file with one marker on each line
+  ignore_case: Bool,    // match the letters from A to Z in either case
   notices: Bool,        // show the text around the hits, by component
   shortest: Shortest?,  // with --notices, the fewest bytes in a notice, in place of 10
 } where notices or shortest is none, "--shortest needs --notices"
@@ -66,6 +67,10 @@ spec fn is_named_list(list: [u8]) -> Bool {
   }
 }
 
+spec fn is_as_asked(ignore_case: Bool) -> Bool {
+  any cli.read<Options>(_, _, _, _, _) returned options { ignore_case == options.ignore_case }
+}
+
 fn main() -> u8 {
   // The whole of each file is used.
   claim before marker_list.read(list, _) { is_named_list(list) }
@@ -84,7 +89,11 @@ fn main() -> u8 {
     }
   }
 
-  // It's in the form that the command line asks for.
+  // Case is ignored just when the command line says so, both for repeats and in the scan.
+  claim before marker_list.read(_, ignore_case) { is_as_asked(ignore_case) }
+  claim before fast_scan.scan(_, _, ignore_case, _, _) { is_as_asked(ignore_case) }
+
+  // The report is in the form that the command line asks for.
   claim before report.write(_, _, _, _, form, _) {
     any cli.read<Options>(_, _, _, _, _) returned options {
       form == if options.notices { :notices(options.shortest else 10) } else { :hits }
@@ -121,11 +130,11 @@ fn main() -> u8 {
   options = cli.read<Options>("fw-notices") catch e { return cli.report(e) }
 
   list = io.read(options.markers.path()) catch e { return complain(exit_bad_input, "{e}") }
-  markers = marker_list.read(list, ignore_case: false) catch e {
+  markers = marker_list.read(list, options.ignore_case) catch e {
     return complain(exit_bad_input, "can't use {options.markers.text()}: {e.message}")
   }
 
-  searcher = fast_scan.Searcher.of(markers, ignore_case: false)
+  searcher = fast_scan.Searcher.of(markers, options.ignore_case)
     else return complain(exit_bad_input, "can't use {options.markers.text()}: it's too large")
 
   image = io.read(options.image.path()) catch e { return complain(exit_bad_input, "{e}") }
@@ -139,7 +148,7 @@ fn main() -> u8 {
     return exit_rejected
   }
 
-  hits = fast_scan.scan(image, markers, ignore_case: false, searcher, sections.by_offset)
+  hits = fast_scan.scan(image, markers, options.ignore_case, searcher, sections.by_offset)
   print_report(hits, sections, markers, image, options.form()) catch e {
     return complain(exit_output_lost, "the report is incomplete: {e.text()}")
   }
