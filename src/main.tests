@@ -128,6 +128,7 @@ table Content | bytes: [u8] {
   b           | "b"
   both        | "ab.a"
   words       | "b a©A"
+  capitals    | "BA"
   wide        | "a\0b"
   erased      | [0xff, 0xff]
 }
@@ -143,6 +144,7 @@ table Symbol | bytes: [u8]  | shown: Str {
   a          | "a"          | "a"
   b          | "b"          | "b"
   capital_a  | "A"          | "A"
+  capital_b  | "B"          | "B"
   space      | " "          | " "
   dot        | "."          | "."
   copyright  | "©"          | "©"
@@ -156,8 +158,20 @@ type Marker = List<Symbol> where it.size <= 3
 
 fn bytes_of(marker: Marker) -> List<u8> { marker.flat_map(symbol => copy symbol.bytes) }
 
+// Whether they're the same, but for the case of the letters from A to Z if that's ignored.
+fn are_alike(bytes: [u8], others: [u8], ignore_case: Bool) -> Bool {
+  alphabets = "ABCDEFGHIJKLMNOPQRSTUVWXYZabcdefghijklmnopqrstuvwxyz".bytes
+  if bytes.size != others.size { return false }
+  for at, byte in bytes {
+    other_case = alphabets.find(byte).map(place => alphabets[(place + 26) % 52])
+    if others[at] != byte and not (ignore_case and other_case == others[at]) { return false }
+  }
+
+  true
+}
+
 // Works out the image and its report, by noting which section has each byte.
-fn model(parts: [Part], markers: [Marker]) -> (List<u8>, Text) {
+fn model(parts: [Part], markers: [Marker], ignore_case: Bool = false) -> (List<u8>, Text) {
   listed = List
     .filled_by(parts.size, index => index)
     .filter(index => parts[index].owner is not none)
@@ -180,7 +194,7 @@ fn model(parts: [Part], markers: [Marker]) -> (List<u8>, Text) {
   for at in 0..image.size {
     for marker in markers {
       bytes = bytes_of(marker)
-      if not image[at..].starts_with(bytes) { continue }
+      if not are_alike(image[at..].first_items(bytes.size), bytes, ignore_case) { continue }
       var numbers = copy byte_sections[at..at + bytes.size]
       numbers.dedup()
       labels =
@@ -240,7 +254,7 @@ data Line { marker: Marker, ends_with_cr_lf: Bool }
 data ListFile { has_byte_order_mark: Bool, lines: List<Line>, unended_line: Marker }
 
 // Returns the file's bytes, and the markers that its author meant.
-fn write_list(file: ListFile) -> (List<u8>, List<Marker>) {
+fn write_list(file: ListFile, ignore_case: Bool) -> (List<u8>, List<Marker>) {
   var bytes: List<u8> = if file.has_byte_order_mark { [0xef, 0xbb, 0xbf] } else { [] }
   for line in file.lines {
     bytes.extend(bytes_of(line.marker))
@@ -251,7 +265,8 @@ fn write_list(file: ListFile) -> (List<u8>, List<Marker>) {
 
   var markers = List<Marker>()
   for marker in file.lines.map(line => line.marker) + [file.unended_line] {
-    if marker.any(symbol => symbol != :space) { markers.push_unique(marker) }
+    is_repeat = markers.any(earlier => are_alike(bytes_of(earlier), bytes_of(marker), ignore_case))
+    if marker.any(symbol => symbol != :space) and not is_repeat { markers.push(marker) }
   }
 
   (bytes, markers)
@@ -262,16 +277,17 @@ fn has_outer_nul(marker: Marker) -> Bool {
   bytes.starts_with([0]) or bytes.ends_with([0])
 }
 
-fn expect_right_report(parts: [Part], file: ListFile) {
-  (list, markers) = write_list(file)
-  (image, stdout) = model(parts, markers)
+fn expect_right_report(parts: [Part], file: ListFile, ignore_case: Bool) {
+  (list, markers) = write_list(file, ignore_case)
+  (image, stdout) = model(parts, markers, ignore_case)
   with_files(image, list, () => {
+    outcome = run_command(if ignore_case { "--ignore-case fw markers" } else { "fw markers" })
     if markers.is_empty() {
-      expect run_command("fw markers") == refusal(2, ["can't use markers: it has no markers"])
+      expect outcome == refusal(2, ["can't use markers: it has no markers"])
     } else if markers.any(marker => has_outer_nul(marker)) {
-      expect run_command("fw markers") == refusal(2, ["can't use markers: {outer_nul_message}"])
+      expect outcome == refusal(2, ["can't use markers: {outer_nul_message}"])
     } else {
-      expect run_command("fw markers") == CommandResult { stdout }
+      expect outcome == CommandResult { stdout }
     }
   })
 }
@@ -284,7 +300,39 @@ test "it matches for any list of markers" (parts: List<Part>, file: ListFile) wi
     unended_line: if has_outer_nul(file.unended_line) { [] } else { file.unended_line },
   }
 
-  expect_right_report(parts, each(file, usable))
+  expect_right_report(parts, each(file, usable), ignore_case: each(false, true))
+}
+
+// A letter of the list as it was first typed, and whether it's then retyped in the other case.
+data Typed { is_a: Bool, is_capital: Bool, is_retyped: Bool }
+type TypedLine = List<Typed> where 1 <= it.size <= 3
+
+fn typed_list(lines: [TypedLine], is_after: Bool) -> Text {
+  var list = ""
+  for line in lines {
+    for letter in line {
+      cases = if letter.is_a { "aA" } else { "bB" }
+      list.push(cases[if letter.is_capital == (is_after and letter.is_retyped) { 0 } else { 1 }])
+    }
+
+    list.add("\n")
+  }
+
+  list
+}
+
+test "with --ignore-case, retyping the list changes only the report's spelling" (
+  parts: List<Part>,
+  lines: List<TypedLine>,
+) with scenarios {
+  (image, _) = model(parts, [])
+  with_files(image, typed_list(lines, is_after: false), () => {
+    first = run_command("--ignore-case fw markers")
+    scenarios.write_file("markers", typed_list(lines, is_after: true))
+    second = run_command("--ignore-case fw markers")
+    expect first.exit_code == second.exit_code and (first.exit_code == 0) == not lines.is_empty()
+    expect first.stdout.lower_ascii() == second.stdout.lower_ascii()
+  })
 }
 
 // An entry's offset is counted from the end of the table, so that it's often near a boundary.

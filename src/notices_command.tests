@@ -193,6 +193,7 @@ test "--notices changes no refusal" with scenarios {
 // What sections are made of. The long ones add up to just under and over a passage's limits.
 table Piece | bytes: List<u8> {
   gpl       | copy "GPL".bytes
+  mixed_gpl | copy "gPl".bytes
   g         | copy "G".bytes
   pl        | copy "PL".bytes
   x         | copy "x".bytes
@@ -239,12 +240,15 @@ fn has_char(section: [u8], start: Int, end: Int) -> Bool {
 
 // Returns each passage's start, end and hits. It marks the bytes that any hit reaches, and which
 // of them the same hit joins to the byte before.
-fn model_passages(section: [u8], markers: [Marker]) -> List<(Int, Int, Int)> {
+fn model_passages(section: [u8], markers: [Marker], ignore_case: Bool) -> List<(Int, Int, Int)> {
   var hits_at = List.filled(section.size, 0)
   var is_reached = List.filled(section.size, false), is_joined = List.filled(section.size, false)
+
+  // The markers have no small letters.
+  searched = if ignore_case { section.upper_ascii() } else { copy section }
   for at in 0..section.size {
     for marker in markers {
-      if not section[at..].starts_with(marker.bytes) { continue }
+      if not searched[at..].starts_with(marker.bytes) { continue }
       hits_at[at] += 1
       hit_end = at + marker.bytes.size
       var start = at, end = hit_end
@@ -306,6 +310,8 @@ fn model_lines(seen: [Seen]) -> List<Text> {
 }
 
 fn expect_model_report(parts: [Part], markers: [Marker], shortest: Int) {
+  ignore_case = each(false, true)
+  inputs = if ignore_case { "--ignore-case fw markers" } else { "fw markers" }
   body_start = 12 + 12 * parts.count(part => part.owner is not none)
   var body = List<u8>(), entries = List<(Int, Int, Int)>(), seen = List<Seen>()
   for part in parts {
@@ -314,7 +320,7 @@ fn expect_model_report(parts: [Part], markers: [Marker], shortest: Int) {
     body.extend(section)
     owner = part.owner else continue
     entries.insert(0, (offset, section.size, Int(owner)))
-    for (start, end, hits) in model_passages(section, markers) {
+    for (start, end, hits) in model_passages(section, markers, ignore_case) {
       words = model_words(section, start, end)
       is_notice = end - start >= shortest
       seen.push(Seen { component: owner, offset: offset + start, hits, words, is_notice })
@@ -329,14 +335,14 @@ fn expect_model_report(parts: [Part], markers: [Marker], shortest: Int) {
   list = markers.flat_map(marker => concat([marker.bytes, "\n"]))
   with_files(images.with_table(entries, body), list, () => {
     // The four blocks in the middle are those of the plain report, which has its own model.
-    (_, rest) = run_command("fw markers").stdout.cut_text("\n\n")
+    (_, rest) = run_command(inputs).stdout.cut_text("\n\n")
     blocks = [
       block("Notices", model_lines(seen.filter(one => one.is_notice))),
       block("Fragments, too short to trust", model_lines(seen.filter(one => not one.is_notice))),
       Text(rest else panic("the plain report has five blocks")),
       block("Components with only fragments", only_fragments.map(id => "component {id}")),
     ]
-    expect run_command("--notices --shortest {shortest} fw markers")
+    expect run_command("--notices --shortest {shortest} {inputs}")
       == CommandResult { stdout: blocks.join("\n") }
   })
 }
