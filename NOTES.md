@@ -28,7 +28,7 @@
 - A line that lists a hit spells it as the list does, whatever its case in the image. A passage keeps the image's case, so passages that differ in case don't share a line.
 - A short marker is searched for as listed, with no warning.
 - An entry that overlaps several others is named with at least one of them, and not with every one.
-- A marker list is refused if it has no markers or begins with a UTF-16 byte order mark, since it would make every component seem to lack a notice. So is one whose search tables would pass 4 GB, which takes megabytes of markers.
+- A marker list is refused if it has no markers or begins with a UTF-16 byte order mark, since it would make every component seem to lack a notice. So is one whose search tables would pass 4 GB, which takes megabytes of markers. The limit is the same with `--ignore-case`, but the tables are smaller, so a somewhat longer list fits.
 - A marker list may have CR LF line endings, and may begin with a UTF-8 byte order mark. It's refused if any other CR, or any other byte order mark of UTF-8 or UTF-16, would be part of a marker. It has no escapes or comments, so a marker may begin with `#`.
 - A UTF-16 list is accepted, and read as its bytes, if it's a single line with no line ending, byte order mark or outer NUL.
 - In the report, the control characters of a marker or a passage, tabs included, and any bytes that aren't UTF-8 are shown as `\xNN`.

@@ -3,7 +3,7 @@
 
 Each shape makes some parts of the input grow together, so that a cost of one times another shows.
 It returns the sections' bytes, the markers, and the number of hits that the report has to list.
-It's timed with and without --notices.
+It's timed with no option, with --notices and with --ignore-case.
 """
 import os
 import re
@@ -98,7 +98,7 @@ for shape in [
     components_with_only_fragments,
     passages_that_are_joined_late,
 ]:
-    for options in [], ["--notices"]:
+    for options in [], ["--notices"], ["--ignore-case"]:
         small, large = (seconds_for(options, *shape(n)) for n in (4_000, 4_000 * GROWTH))
         # A cost that grows with the square takes 256 times as long. The slack is for caches and
         # noise.

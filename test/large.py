@@ -28,7 +28,11 @@ def blocks(done):
     return [[line.strip() for line in block.splitlines()[1:]] for block in done.stdout.split("\n\n")]
 
 
-def many_sections_and_markers():
+def in_any_case(text, rng):
+    return b"".join(rng.choice([bytes.lower, bytes.upper])(bytes([byte])) for byte in text)
+
+
+def many_sections_and_markers(ignore_case):
     """100,000 sections of 1 KiB, a third of them erased, and 1,000 markers."""
     rng = random.Random(1)
     count, size = 100_000, 1024
@@ -44,7 +48,7 @@ def many_sections_and_markers():
         marker = rng.choice(markers)
         overhang = rng.choice([-500, 0, 1, len(marker) - 1])
         at = first + size * (n + 1) - len(marker) + overhang
-        image[at:at + len(marker)] = marker
+        image[at:at + len(marker)] = in_any_case(marker, rng) if ignore_case else marker
         line = f'0x{at:08x}  "{marker.decode()}"  section {n} (component {entries[n][2]})'
         if overhang > 0:
             straddling.append(f"{line}, section {n + 1} (component {entries[n + 1][2]})")
@@ -54,7 +58,8 @@ def many_sections_and_markers():
 
     with open("many", "wb") as file:
         file.write(image)
-    assert blocks(run("many", markers)) == [
+    options = ["--ignore-case"] if ignore_case else []
+    assert blocks(run("many", markers, *options)) == [
         inside,
         straddling,
         [],
@@ -94,7 +99,7 @@ def everything_overlaps():
     assert all(f"overlaps section {n} " in line for n, line in enumerate(lines, 1))
 
 
-def with_markers_of_any_bytes(count):
+def with_markers_of_any_bytes(count, *options):
     """Searches for this many markers of 100 bytes, in an image that has only the last of them."""
     rng = random.Random(2)
     # With these bytes left out, no marker has a byte order mark, a Ctrl-Z or an outer NUL.
@@ -102,7 +107,7 @@ def with_markers_of_any_bytes(count):
     markers = [bytes(rng.choices(alphabet, k=100)) for _ in range(count - 1)] + [b"G" * 100]
     with open("small", "wb") as file:
         file.write(header([(24, 100, 7)]) + markers[-1])
-    return run("small", markers)
+    return run("small", markers, *options)
 
 
 def long_lists():
@@ -112,6 +117,10 @@ def long_lists():
 
     done = with_markers_of_any_bytes(45_000)
     refusal = "fw-notices: can't use markers: it's too large\n"
+    assert (done.returncode, done.stdout, done.stderr) == (2, "", refusal), done
+
+    # A letter's two cases share their part of the tables, so it takes a longer list.
+    done = with_markers_of_any_bytes(55_000, "--ignore-case")
     assert (done.returncode, done.stdout, done.stderr) == (2, "", refusal), done
 
 
@@ -129,6 +138,19 @@ def every_marker_is_found():
         for n, marker in enumerate(markers)
     ]
     assert seconds < 3, f"it took {seconds:.1f} s"
+
+
+def many_spellings():
+    """With --ignore-case, 100,000 spellings of a marker are one, so each of them is one hit."""
+    rng = random.Random(3)
+    spellings = [in_any_case(b"SPDX-License-Identifier", rng) for _ in range(100_000)]
+    body = b"\0".join(spellings)
+    with open("spellings", "wb") as file:
+        file.write(header([(24, len(body), 7)]) + body)
+    assert blocks(run("spellings", spellings, "--ignore-case"))[0] == [
+        f'0x{24 + 24 * n:08x}  "{spellings[0].decode()}"  section 0 (component 7)'
+        for n in range(100_000)
+    ]
 
 
 def notices_in(body, marker):
@@ -159,9 +181,11 @@ def a_million_hits():
     ]
 
 
-many_sections_and_markers()
+many_sections_and_markers(ignore_case=False)
+many_sections_and_markers(ignore_case=True)
 largest_offset()
 everything_overlaps()
 long_lists()
 every_marker_is_found()
+many_spellings()
 a_million_hits()
