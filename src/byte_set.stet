@@ -1,6 +1,6 @@
 // A set of byte values, which can be looked for with vector instructions.
 
-import ./letter_case
+import ./letter_case { folded }
 
 // There's one bit for each value, so that the set fits in a vector register.
 pub type ByteSet { bits: [u8; 32] }
@@ -13,17 +13,24 @@ pub fn ByteSet.of(strings: [[u8]], ignore_case: Bool) -> ByteSet {
 
   var set = ByteSet { bits: [0; 32] }
   for string in strings {
-    for byte in string {
-      if ignore_case {
-        set.add(byte.lower_ascii())
-        set.add(byte.upper_ascii())
-      } else {
-        set.add(byte)
-      }
-    }
+    for byte in string { set.add_matches(byte, ignore_case) }
   }
 
   set
+}
+
+fn ByteSet.add_matches(edit self, byte: u8, ignore_case: Bool) {
+  claim every other: u8 {
+    @has(other)
+      == (folded(other, ignore_case) == folded(byte, ignore_case) or (old self).has(other))
+  }
+
+  if ignore_case {
+    @add(byte.lower_ascii())
+    @add(byte.upper_ascii())
+  } else {
+    @add(byte)
+  }
 }
 
 fn ByteSet.add(edit self, byte: u8) {

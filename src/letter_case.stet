@@ -8,9 +8,10 @@ pub fn key(bytes: [u8], ignore_case: Bool) -> List<u8> {
   if ignore_case { bytes.lower_ascii() } else { copy bytes }
 }
 
-// The rule again, for claims. It has its own arithmetic, so that a slip in the code's shows.
+// The rule again, for claims. It has its own arithmetic, so that a slip in the code's shows. The
+// search library's claims only carry over if that's written with `|`.
 pub spec fn folded(byte: u8, ignore_case: Bool) -> u8 {
-  if ignore_case and 'A' <= byte <= 'Z' { byte - 'A' + 'a' } else { byte }
+  if ignore_case and 'A' <= byte <= 'Z' { byte | 0x20 } else { byte }
 }
 
 pub spec fn key_of(bytes: [u8], ignore_case: Bool) -> List<u8> {

@@ -65,12 +65,10 @@ pub fn read(list: [u8], ignore_case: Bool) -> List<[u8]> {
     }
 
     invariant every marker in markers {
-      lines.has(marker)
-        and not is_blank(marker)
-        and not marker.has('\r')
-        and not has_mark(marker)
-        and not marker.has(0x1a)
+      lines.has(marker) and not is_blank(marker) and is_clean(marker)
     }
+
+    invariant every i in 0..number { is_blank(lines[i]) or is_clean(lines[i]) }
 
     invariant every key: List<u8> {
       seen.has(key) == any marker in markers { key_of(marker, ignore_case) == key }
@@ -84,6 +82,7 @@ pub fn read(list: [u8], ignore_case: Bool) -> List<[u8]> {
 
     proof trims_to_nothing(line)
     key = letter_case.key(line, ignore_case)
+    prove if seen.has(key) { is_clean(line) } by { repeats_are_clean(line, markers, ignore_case) }
     if line.trim().is_empty() or seen.has(key) { continue }
 
     // An editor doesn't show these, so the marker would look right and find nothing.
@@ -96,6 +95,16 @@ pub fn read(list: [u8], ignore_case: Bool) -> List<[u8]> {
   }
 
   if markers.is_empty() { fail BadList.no_markers }
+  prove not applies(:no_markers, list)
+  prove not applies(:utf16, list)
+  prove not applies(:outer_nul, list)
+  prove not applies(:stray_cr, list)
+  prove every line in lines {
+    if is_blank(line) { not has_mark(line) and not line.has(0x1a) }
+  }
+
+  prove not applies(:stray_mark, list)
+  prove not applies(:stray_ctrl_z, list)
   markers
 }
 
@@ -128,6 +137,10 @@ spec fn has_mark(line: [u8]) -> Bool {
   line.contains([0xef, 0xbb, 0xbf]) or line.contains([0xff, 0xfe]) or line.contains([0xfe, 0xff])
 }
 
+spec fn is_clean(line: [u8]) -> Bool {
+  not line.has('\r') and not has_mark(line) and not line.has(0x1a)
+}
+
 spec fn applies(reason: BadList, list: [u8]) -> Bool {
   match reason {
     :no_markers => every line in lines_of(list) { is_blank(line) }
@@ -142,3 +155,9 @@ spec fn applies(reason: BadList, list: [u8]) -> Bool {
 }
 
 proof fn trims_to_nothing(line: [u8]) { claim line.trim().is_empty() == is_blank(line) }
+
+// A repeat needs no tests of its own, since it differs from its marker only in letters.
+proof fn repeats_are_clean(line: [u8], markers: [[u8]], ignore_case: Bool) {
+  require is_repeat(line, markers, ignore_case), every marker in markers { is_clean(marker) }
+  claim is_clean(line)
+}
