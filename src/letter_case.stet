@@ -28,3 +28,12 @@ pub spec fn matches_at(bytes: [u8], marker: [u8], at: Int, ignore_case: Bool) ->
 pub spec fn has_match(marker: [u8], byte: u8, ignore_case: Bool) -> Bool {
   any own in marker { folded(own, ignore_case) == folded(byte, ignore_case) }
 }
+
+// Whether they differ only in the case of the letters from A to Z.
+pub spec fn are_alike(bytes: [u8], retyped: [u8]) -> Bool {
+  key_of(bytes, true) == key_of(retyped, true)
+}
+
+pub spec fn are_all_alike(strings: [[u8]], retyped: [[u8]]) -> Bool {
+  strings.size == retyped.size and every i in 0..strings.size { are_alike(strings[i], retyped[i]) }
+}

@@ -8,6 +8,7 @@ import io
 import system
 import ./fast_scan
 import ./layout { Layout }
+import ./letter_case
 import ./marker_list
 import ./plain_scan { Hit }
 import ./report
@@ -154,4 +155,21 @@ fn main() -> u8 {
   }
 
   0
+}
+
+// With --ignore-case, retyping the list's letters changes no hit, and so no offset and no count.
+pub proof fn retyping_changes_no_hit(
+  image: [u8],
+  list: [u8],
+  retyped: [u8],
+  markers: [[u8]],
+  others: [[u8]],
+) {
+  require letter_case.are_alike(list, retyped)
+  require markers == marker_list.markers_of(list, true)
+    and others == marker_list.markers_of(retyped, true)
+  claim plain_scan.scan(image, markers, true) == plain_scan.scan(image, others, true)
+
+  marker_list.retyping_keeps_markers(list, retyped)
+  plain_scan.retyping_keeps_hits(image, markers, others)
 }

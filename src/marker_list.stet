@@ -1,6 +1,8 @@
 // Reads the list of markers, which has one on each line.
 
-import ./letter_case { key_of }
+part proofs/marker_list
+
+import ./letter_case { are_alike, are_all_alike, key_of }
 
 pub table BadList | message: LogLine {
   no_markers      | "it has no markers"
@@ -20,7 +22,7 @@ const ctrl_z: u8 = 0x1a
 // included. Blank lines are left out, and so is a line that matches an earlier one.
 pub fn read(list: [u8], ignore_case: Bool) -> List<[u8]> {
   // Of the lines that match each other, the first is kept, with its spelling and its place.
-  claim if succeeds { result == without_repeats(lines_of(list), ignore_case) }
+  claim if succeeds { result == markers_of(list, ignore_case) }
 
   // No marker is lost, made up or searched for twice.
   claim if succeeds {
@@ -125,6 +127,10 @@ spec fn is_blank(line: [u8]) -> Bool {
 
 spec fn is_repeat(line: [u8], markers: [[u8]], ignore_case: Bool) -> Bool {
   any marker in markers { key_of(marker, ignore_case) == key_of(line, ignore_case) }
+}
+
+pub spec fn markers_of(list: [u8], ignore_case: Bool) -> List<List<u8>> {
+  without_repeats(lines_of(list), ignore_case)
 }
 
 spec fn without_repeats(lines: [[u8]], ignore_case: Bool) -> List<List<u8>> {

@@ -8,7 +8,10 @@ pub data Hit { start: Size, end: Size, marker: Size }
 
 // Returns every hit, even those that overlap, by offset and then in the order of the list.
 pub fn scan(image: [u8], markers: [[u8]], ignore_case: Bool) -> List<Hit> {
-  claim every hit in result { is_real(hit, image, markers, ignore_case) }
+  claim every hit in result {
+    is_real(hit, image, markers, ignore_case) and hit.start < image.size
+  }
+
   claim has_all_before(image.size, result, image, markers, ignore_case)
   claim are_in_order(result)
 
@@ -98,4 +101,38 @@ pub spec fn are_by_offset(hits: [Hit]) -> Bool {
   every j in 0..hits.size {
     every i in 0..j { hits[i].start <= hits[j].start }
   }
+}
+
+pub proof fn retyping_keeps_hits(image: [u8], markers: [[u8]], retyped: [[u8]]) {
+  require letter_case.are_all_alike(markers, retyped)
+  claim scan(image, markers, true) == scan(image, retyped, true)
+
+  hits = scan(image, markers, true)
+  others = scan(image, retyped, true)
+  retyping_loses_no_hit(image, markers, retyped, hits, others)
+  retyping_loses_no_hit(image, retyped, markers, others, hits)
+  same_members_sorted(
+    hits,
+    others,
+    (a, b) => a.start < b.start or (a.start == b.start and a.marker < b.marker),
+  )
+}
+
+proof fn retyping_loses_no_hit(
+  image: [u8],
+  markers: [[u8]],
+  retyped: [[u8]],
+  hits: [Hit],
+  others: [Hit],
+) {
+  require letter_case.are_all_alike(markers, retyped)
+  require every hit in hits {
+    is_real(hit, image, markers, true) and hit.start < image.size
+  }
+
+  require every hit in others { is_real(hit, image, retyped, true) }
+  require has_all_before(image.size, others, image, retyped, true)
+  claim every hit in hits { others.has(hit) }
+
+  prove every hit in hits { is_real(hit, image, retyped, true) }
 }
