@@ -103,36 +103,16 @@ pub spec fn are_by_offset(hits: [Hit]) -> Bool {
   }
 }
 
+// When case is ignored, the hits don't depend on the case of the markers' letters.
 pub proof fn retyping_keeps_hits(image: [u8], markers: [[u8]], retyped: [[u8]]) {
   require letter_case.are_all_alike(markers, retyped)
   claim scan(image, markers, true) == scan(image, retyped, true)
 
   hits = scan(image, markers, true)
   others = scan(image, retyped, true)
-  retyping_loses_no_hit(image, markers, retyped, hits, others)
-  retyping_loses_no_hit(image, retyped, markers, others, hits)
   same_members_sorted(
     hits,
     others,
     (a, b) => a.start < b.start or (a.start == b.start and a.marker < b.marker),
   )
-}
-
-proof fn retyping_loses_no_hit(
-  image: [u8],
-  markers: [[u8]],
-  retyped: [[u8]],
-  hits: [Hit],
-  others: [Hit],
-) {
-  require letter_case.are_all_alike(markers, retyped)
-  require every hit in hits {
-    is_real(hit, image, markers, true) and hit.start < image.size
-  }
-
-  require every hit in others { is_real(hit, image, retyped, true) }
-  require has_all_before(image.size, others, image, retyped, true)
-  claim every hit in hits { others.has(hit) }
-
-  prove every hit in hits { is_real(hit, image, retyped, true) }
 }

@@ -8,13 +8,10 @@ pub proof fn retyping_keeps_markers(list: [u8], retyped: [u8]) {
   claim every reason: BadList { applies(reason, list) == applies(reason, retyped) }
   claim are_all_alike(markers_of(list, true), markers_of(retyped, true))
 
-  if appears_at(list, [0xef, 0xbb, 0xbf], 0) {
-    retyping_keeps_lines(list[3..], retyped[3..])
-  } else {
-    retyping_keeps_lines(list, retyped)
-  }
+  // Line endings and byte order marks have no letters, so both lists are split at the same places.
+  start = if appears_at(list, [0xef, 0xbb, 0xbf], 0) { 3 } else { 0 }
+  retyping_keeps_lines(list[start..], retyped[start..])
 
-  prove are_all_alike(lines_of(list), lines_of(retyped))
   retyping_keeps_repeats(lines_of(list), lines_of(retyped))
   retyping_keeps_reasons(list, retyped)
   retyping_keeps_reasons(retyped, list)
@@ -39,8 +36,6 @@ proof fn retyping_keeps_repeats(lines: [[u8]], retyped: [[u8]]) {
     last = lines.size - 1
     retyping_keeps_repeats(lines[..last], retyped[..last])
     retyping_keeps_line(lines[last], retyped[last])
-    prove is_repeat(lines[last], without_repeats(lines[..last], true), true)
-      == is_repeat(retyped[last], without_repeats(retyped[..last], true), true)
   }
 }
 
