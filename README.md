@@ -54,9 +54,26 @@ Each line shows a passage, which is a credited hit and the unbroken text on eith
 
 A passage under 10 bytes is a fragment, and is often a chance hit. `--shortest N` replaces the 10 with a number from 1 to 1000. A fragment's hits still count, so check "Components with only fragments" as well as "Components with no notice". Chance can still make a notice: of 100 components of 256 KiB of random bytes, the example's markers gave 6 a notice and 92 only fragments.
 
+## Upper or lower case
+
+With `--ignore-case`, each letter from A to Z in a marker matches that letter in either case, so `Copyright` finds `COPYRIGHT`, `copyright` and `CopyRight`. The report spells each hit as the list does. Markers that differ only in the case of those letters are repeats, and the first is kept:
+
+    $ printf 'copyright\nGpl\nGPL\n' | out/fw-notices --ignore-case example/demo.fw /dev/stdin
+    Hits: 2
+      0x0000003c  "copyright"  section 0 (component 7)
+      0x00000051  "Gpl"  section 0 (component 7)
+
+    (the other four blocks)
+
+**It covers only A to Z.** Every other byte matches only itself: `É` doesn't find `é`, and `[` doesn't find `{`.
+
+**It makes a short marker turn up by chance more often,** twice as often for each letter. In random bytes, `GPL` turns up once in 2 MB, and not once in 16 MB.
+
+It can be given with `--notices` and `--shortest`. A passage is still the image's own bytes, in the image's case, so ignore case when you search such a report.
+
 ## The inputs
 
-**The marker list** has one marker on each line, matched byte for byte, case and spaces included. Blank lines and repeats are ignored. Markers that overlap in the image, such as `LGPL` and `GPL`, are each a hit. A short marker also turns up by chance in code or compressed data, and keeps its component off the list of those with no notice: the example's `©` about 16 times in a megabyte, and `GPL` once in 16 MB. So for a real image prefer long ones, or use `--notices`.
+**The marker list** has one marker on each line, matched byte for byte, spaces included, and case too unless you give `--ignore-case`. Blank lines and repeats are ignored. Markers that overlap in the image, such as `LGPL` and `GPL`, are each a hit. A short marker also turns up by chance in code or compressed data, and keeps its component off the list of those with no notice: the example's `©` about 16 times in a megabyte, and `GPL` once in 16 MB. So for a real image prefer long ones, or use `--notices`.
 
 Save the list as UTF-8, with LF or CR LF line endings. A list is refused if a marker has a stray CR, Ctrl-Z or byte order mark in it, or begins or ends with a NUL. Saving and joining files leave those, and the list would look right and give a wrong report. To find a UTF-16 string, leave off its outer NUL: the five bytes `G`, NUL, `P`, NUL, `L` find GPL in either byte order.
 
@@ -68,19 +85,20 @@ Save the list as UTF-8, with LF or CR LF line endings. A list is refused if a ma
 | Table | 12 for each section | Its offset, its length and its component id |
 | The rest | Any | The sections' bytes, with any padding between them |
 
-The whole image is held in memory. A gigabyte takes about a second with a few markers, and three with a thousand. Sections that have none of the markers' bytes, such as erased flash, aren't searched. The search tables take up to a kilobyte for each byte of the markers, and a list that needs over 4 GB is refused. Each hit can cost a pass over the longest marker, which shows only with millions of hits. With `--notices`, a million hits take about a second.
+The whole image is held in memory. A gigabyte takes about a second with a few markers, and three with a thousand, with `--ignore-case` or without. Sections that have none of the markers' bytes, such as erased flash, aren't searched. The search tables take up to a kilobyte for each byte of the markers, and a list that needs over 4 GB is refused. Each hit can cost a pass over the longest marker, which shows only with millions of hits. With `--notices`, a million hits take about a second.
 
 ## What's proved
 
-- The markers are exactly the list's lines that aren't blank, each once. A list is refused as empty, for a UTF-16 byte order mark, for a stray CR, Ctrl-Z or byte order mark, or for a NUL at either end of a marker, exactly when one of those is true of it, and the reason given is a true one.
-- The scan that skips sections gives exactly the hits of scanning every byte, and those are all the occurrences of the markers, each once, and nothing else.
+- The markers are exactly the list's lines that aren't blank, in order, without repeats. With `--ignore-case`, a line that differs from an earlier one only in the case of A to Z is a repeat too. A list is refused as empty, for a UTF-16 byte order mark, for a stray CR, Ctrl-Z or byte order mark, or for a NUL at either end of a marker, exactly when one of those is true of it, and the reason given is a true one.
+- The scan that skips sections gives exactly the hits of scanning every byte, and those are all the occurrences of the markers, each once, and nothing else. With `--ignore-case` an occurrence may differ from its marker in the case of A to Z, and in no other way. Without it, it's the marker's exact bytes.
+- With `--ignore-case`, retyping any of the list's letters from A to Z in the other case gives the same hits, at the same offsets. It doesn't change which of the reasons above there are to refuse the list.
 - A hit is credited exactly when it lies wholly inside a section, and to that section's component. It's classed as straddling exactly when a boundary falls within it. No hit is dropped or put in two classes.
 - Each component in the table has a count, which is the number of hits credited to it. It has no notice exactly when that's zero.
 - With `--notices`, a hit's passage is its own bytes and all the unbroken text of its section within the limits above, in whole characters. Passages are joined exactly where they share a byte.
 - Every passage is the image's own bytes, from within one section of the component that it's listed for. It's a fragment exactly when it's under the size that you gave, or 10, and it's marked as cut exactly where its section's text goes on.
 - Every credited hit lies in exactly one passage, and every passage has a line. A component's hits under notices and fragments add up to its count, and it has only fragments exactly when it has passages and all of them are.
 - The table is read as laid out above. One whose header is good is rejected exactly when a section overlaps another, overlaps the header or table, or runs past the end. Every such entry is among the faults, and every fault is real. A header is refused exactly when it's bad, and for a reason that's true of it.
-- The command scans the whole of the image that you named, for all the markers of the list that you named, and hands just those hits to the report, in the form that you asked for.
+- The command scans the whole of the image that you named, for all the markers of the list that you named, and hands just those hits to the report, in the form that you asked for. It ignores case, in the list and in the scan, exactly when you ask it to.
 - A rejected image gets exit code 1 and nothing on standard output. If its table is at fault, a line is printed for each fault and for no other.
 - Every other image gets a report, unless the command line is bad, a file can't be read, or the list is refused, which the search library may also do. After a report the command returns 0, or 3 if writing it failed.
 - No input can crash the tool, short of running out of memory.
@@ -89,9 +107,9 @@ The proofs stop where results become text. They rely on the search library's own
 
 ## What's only tested
 
-- **The report's text:** that each hit and count is printed under the right heading, with the right offset, marker and sections, and in order. Whole reports are compared with a simple model's, on generated images and generated marker lists.
+- **The report's text:** that each hit and count is printed under the right heading, with the right offset, marker and sections, spelled as in the list, and in order. Whole reports are compared with a simple model's, on generated images and generated marker lists, with `--ignore-case` and without.
 - **The lines of `--notices`:** that passages which print alike share one line, with their lowest offset and the sum of their hits, and the lines' order, wording and headings. Whole reports are compared with a second model's, on generated images whose markers may be only part of a character. The values that `--shortest` refuses have fixed examples.
 - **A rejection's text:** that a fault's line names the right entries. On generated tables, valid or not, the printed lines have to name every offending entry and say nothing false. Every other refusal's message has a fixed example.
 - **That a badly saved list is refused.** Generated lists whose lines all have endings, saved in UTF-8, UTF-16 or UTF-32 and joined, have to be read as they were typed or else refused.
-- **Which lists are too large,** which the search library decides. The built tool has to accept a list of 0.5 MB and refuse one of 4.5 MB, both of random bytes.
-- **Real sizes and streams.** The built tool is run on 100,000 sections, 100,000 markers, a million hits in one line, an image of over 4 GiB, a pipe and a full disk. Its time has to grow about as the numbers of markers, hits and sections do, with `--notices` and without.
+- **Which lists are too large,** which the search library decides. The built tool has to accept a list of 0.5 MB and refuse one of 4.5 MB, both of random bytes. With `--ignore-case`, it has to refuse one of 5.5 MB.
+- **Real sizes and streams.** The built tool is run on 100,000 sections, 100,000 markers, 100,000 spellings of one marker, a million hits in one line, an image of over 4 GiB, a pipe and a full disk. Its time has to grow about as the numbers of markers, hits and sections do, with no option, with `--notices` and with `--ignore-case`.
