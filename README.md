@@ -89,21 +89,36 @@ The whole image is held in memory. A gigabyte takes about a second with a few ma
 
 ## What's proved
 
-- The markers are exactly the list's lines that aren't blank, in order, without repeats. With `--ignore-case`, a line that differs from an earlier one only in the case of A to Z is a repeat too. A list is refused as empty, for a UTF-16 byte order mark, for a stray CR, Ctrl-Z or byte order mark, or for a NUL at either end of a marker, exactly when one of those is true of it, and the reason given is a true one.
-- The scan that skips sections gives exactly the hits of scanning every byte, and those are all the occurrences of the markers, each once, and nothing else. With `--ignore-case` an occurrence may differ from its marker in the case of A to Z, and in no other way. Without it, it's the marker's exact bytes.
-- With `--ignore-case`, retyping any of the list's letters from A to Z in the other case gives the same hits, at the same offsets. It doesn't change which of the reasons above there are to refuse the list.
+The proofs cover what the tool works out, and stop where that becomes text. So what's printed is only tested, even where a rule below says "listed" or "line".
+
+**The marker list**
+- The markers are exactly the list's lines that aren't blank, in order, without repeats. With `--ignore-case`, a line that differs from an earlier one only in the case of A to Z is a repeat too.
+- A list is refused if it has no markers, if it has a UTF-16 byte order mark, or if a marker has a stray CR, Ctrl-Z or byte order mark, or a NUL at either end. The reason given is a true one. The only other reason is that the search library finds it too large, and which lists those are is only tested.
+
+**The image**
+- The table is read as laid out above. A header is refused exactly when it's bad, and for a true reason.
+- An image with a good header is rejected exactly when a section overlaps another, overlaps the header or table, or runs past the end. Every such entry is found, and every fault is real.
+
+**Hits and counts**
+- The hits are all the occurrences of the markers, each once, and nothing else. Skipping sections changes none of them.
+- An occurrence is the marker's exact bytes. With `--ignore-case` it may differ in the case of A to Z, and in no other way.
+- With `--ignore-case`, retyping any of the list's letters from A to Z in the other case gives the same hits, at the same offsets. It doesn't change whether the list is refused, leaving aside its size.
 - A hit is credited exactly when it lies wholly inside a section, and to that section's component. It's classed as straddling exactly when a boundary falls within it. No hit is dropped or put in two classes.
-- Each component in the table has a count, which is the number of hits credited to it. It has no notice exactly when that's zero.
-- With `--notices`, a hit's passage is its own bytes and all the unbroken text of its section within the limits above, in whole characters. Passages are joined exactly where they share a byte.
-- Every passage is the image's own bytes, from within one section of the component that it's listed for. It's a fragment exactly when it's under the size that you gave, or 10, and it's marked as cut exactly where its section's text goes on.
-- Every credited hit lies in exactly one passage, and every passage has a line. A component's hits under notices and fragments add up to its count, and it has only fragments exactly when it has passages and all of them are.
-- The table is read as laid out above. One whose header is good is rejected exactly when a section overlaps another, overlaps the header or table, or runs past the end. Every such entry is among the faults, and every fault is real. A header is refused exactly when it's bad, and for a reason that's true of it.
-- The command scans the whole of the image that you named, for all the markers of the list that you named, and hands just those hits to the report, in the form that you asked for. It ignores case, in the list and in the scan, exactly when you ask it to.
-- A rejected image gets exit code 1 and nothing on standard output. If its table is at fault, a line is printed for each fault and for no other.
-- Every other image gets a report, unless the command line is bad, a file can't be read, or the list is refused, which the search library may also do. After a report the command returns 0, or 3 if writing it failed.
+- Each component in the table has a count, which is the number of hits credited to it. It's listed as having no notice exactly when that's zero, so one chance hit keeps it off that list.
+
+**Passages, with `--notices`**
+- A hit's passage is its own bytes and all the unbroken text of its section within the limits above, in whole characters. Passages are joined exactly where they share a byte.
+- Every passage is the image's own bytes, from within one section of the component that it's listed for. It's marked as cut exactly where its section's text goes on.
+- A passage is a fragment exactly when it's under 10 bytes, or under the size that you gave. A component has only fragments exactly when it has passages and all of them are fragments.
+- Every credited hit lies in exactly one passage, and every passage has a line. A component's hits under notices and fragments add up to its count.
+
+**The command**
+- It scans the whole of the image that you named, for all the markers of the list that you named. Just those hits go to the report, in the form that you asked for. It ignores case, in the list and in the scan, exactly when you ask it to.
+- A rejected image gets exit code 1 and nothing on standard output. If its table is at fault, there's a line for each fault and for nothing else.
+- Every other image gets a report, unless the command line is bad, a file can't be read, or the list is refused. The exit code is then 0, or 3 if writing failed, unless the report's reader goes away first.
 - No input can crash the tool, short of running out of memory.
 
-The proofs stop where results become text. They rely on the search library's own proof, for which it checks its tables on every run, and they say nothing of time or memory.
+The proofs trust Stet's libraries to read the command line and the files. They rely on the search library's own proof, for which it checks its tables on every run. They say nothing of time or memory.
 
 ## What's only tested
 
