@@ -1,5 +1,54 @@
 # Reviews
 
+## 2027-01-07, second review, at 41fd41a
+
+**One bug found.** It needs the image to be overwritten while the tool is reading it.
+
+### Bug: an image overwritten by a larger build gets a report that's true of neither build
+**Input.** In old.fw only component 1 has a notice. In new.fw, which is a little larger, only component 2 has. One is copied over the other during a run. The pause only makes the timing repeatable: this gave the wrong report 20 times of 20, half of them with the release.
+
+    python3 - <<'END'
+    import struct
+    for name, n, at in ("old.fw", 200 << 20, 0), ("new.fw", 201 << 20, 1):
+        with open(name, "wb") as f:
+            f.write(b"FWIM" + struct.pack("<8I", 1, 2, 36, n, 1, 36 + n, n, 2))
+            f.seek(36 + at * n); f.write(b"Copyright Acme"); f.truncate(36 + 2 * n)
+    END
+    cp old.fw x.fw
+    tmp/main x.fw example/markers.txt & sleep 0.03
+    kill -STOP $!; cp new.fw x.fw; kill -CONT $!; wait $!
+
+**The right answer** is either build's report, each of which has one hit and one component with no notice, or else a refusal. SPEC.md's purpose is to show which notices ship in each build, and NOTES.md's rule 1 says that no notice is missed or made up.
+
+**The program** printed `Hits: 2`, one for each component, and `Components with no notice: 0`, with exit code 0 and no warning.
+
+It happens with no pause too. With images of 2 to 200 MiB, and the write begun at a random moment near the start of the run:
+
+| How the larger build was written | Wrong reports |
+|-|-|
+| `cp`, sharing a core with the tool, which ran under `nice` | 9 of 95 |
+| `dd conv=notrunc`, with the image not yet in the page cache | 16 of 95 |
+| `dd conv=notrunc`, on an idle machine | 1 of 95 |
+| `cp`, on an idle machine | 0 of 95 |
+
+With a build of the same size, 1 run of 570 was wrong, and listed both components as having no notice. Replacing the image by `mv` always gave a right report.
+
+### What else was tried
+- The release as well as tmp/main. Both matched a new model's whole reports on 11,700 generated cases of up to 1 MiB, with up to 700 markers, markers of over 1,000 bytes, hits at block and section edges, and every option. The only two differences were the model's, which didn't escape a direction mark.
+- About 60 command lines: misspelled and repeated options, odd values of `--shortest`, `--`, `-`, files named like options, and swapped operands.
+- Output to pipes, sockets and terminals, blocking or not, with a reader that waited two minutes, or with the tool stopped and resumed. No line was lost. A file size limit gave exit code 3, and running out of memory gave a message and 102.
+- Times for 7 lists on 14 kinds of image of 128 MiB, plain and with each option: all under half a second. A list of 63,000 real license lines took 6 s and 1.2 GB, and one just under the size limit took 8 s and 3.9 GB. A 3 GiB image came through a pipe.
+
+### For the owner to decide
+These follow the written rules, and are in addition to the first review's. The worst is first.
+
+1. **With `--ignore-case`, ordinary words pass for notices.** With example/markers.txt, `Please submit license key` is a hit for `MIT License`, and `LoggingPlugin::start` for `GPL`. Both components leave "Components with no notice", and with `--notices` both are notices, not fragments. Without `--notices` the line reads `"MIT License"`, so nothing shows the mistake. README.md warns only of chance hits by short markers. Should a marker be able to ask for whole words?
+2. **A marker of several words misses a notice that's wrapped.** Of 230 real copyright files that name the `GNU Lesser General Public License`, that marker left 85 with no notice, since a line break falls inside the name. README.md advises long markers, and doesn't mention this.
+3. **A notice in a compressed section isn't seen.** A section with the GPL's text has 3 hits, and gzipped it has no notice. README.md mentions compressed data only as a source of chance hits.
+4. **A line that looks blank can be a marker.** With `Copyright` and `MIT License`, all of 100 components of 256 KiB of random bytes have no notice. Add a line that holds only a no-break space, as text pasted from a web page may, and 2 have none. Add a lone `#`, meant as a comment, and the block is empty.
+5. **A section count that's too low drops components silently.** Change a two-section image's count to 1, and the second component, which has no notice, is nowhere in the report. Nothing says how many bytes belong to no section.
+6. **`--ignore-case` changes what a UTF-16 marker outside A to Z finds.** `版权` in UTF-16LE is the bytes `HrCg`, so it also finds `版杣`.
+
 ## 2027-01-07, at 0fe3b55
 
 **No bug found.**
