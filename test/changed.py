@@ -3,6 +3,7 @@
 
 A simulated disk can read a whole file in one step, so this takes a real one, and Linux's /proc.
 """
+import itertools
 import os
 import signal
 import struct
@@ -18,6 +19,11 @@ def build(with_notice, size):
     half = size // 2
     sections = [(b"Copyright" if n == with_notice else b"").ljust(half, b"\0") for n in (1, 2)]
     return b"FWIM" + struct.pack("<8I", 1, 2, 36, half, 1, 36 + half, half, 2) + b"".join(sections)
+
+
+def marker_list(number, size):
+    """Returns a list of two markers, with a long blank line between them."""
+    return b"first %d\n%s\nlast %d\n" % (number, b" " * size, number)
 
 
 def write(name, contents):
@@ -66,12 +72,62 @@ def refusal(name):
     return 2, "", f'fw-notices: "{name}": it has changed since it was read\n'
 
 
-def larger_build_copied_over():
-    write("markers", b"Copyright\n")
-    write("fw", build(1, SIZE))
-    before = outcome_of(start())
-    outcome = outcome_with(lambda: write("fw", build(2, SIZE + 4096)))
-    assert outcome in [before, outcome_of(start()), refusal("fw")], outcome
+def write_in_place(name, contents):
+    """As `dd conv=notrunc` does."""
+    with open(name, "r+b") as file:
+        file.write(contents)
 
 
-larger_build_copied_over()
+def copy_with_same_time(name, contents):
+    """As `cp -p` does, for builds that are reproducible down to their times."""
+    old = os.stat(name)
+    write(name, contents)
+    os.utime(name, ns=(old.st_atime_ns, old.st_mtime_ns))
+
+
+def rename_over(name, contents):
+    write("new", contents)
+    os.rename("new", name)
+
+
+def make_private(name, _contents):
+    os.chmod(name, 0o600)
+
+
+def set_up(name):
+    """Writes both files, with SIZE bytes in this one. Returns what makes versions of it."""
+    if name == "fw":
+        write("markers", b"Copyright\n")
+        version = build
+    else:
+        body = b"first 1, last 1, first 2, last 2"
+        write("fw", b"FWIM" + struct.pack("<5I", 1, 1, 24, len(body), 7) + body)
+        version = marker_list
+    write(name, version(1, SIZE))
+    return version
+
+
+def mixed_reports():
+    """However either file is overwritten, the report is of one version, or there's none."""
+    writers = [write, write_in_place, copy_with_same_time]
+    sizes = [SIZE // 64, SIZE - 4096, SIZE, SIZE + 4096]
+    for name, writer, size in itertools.product(["fw", "markers"], writers, sizes):
+        contents = set_up(name)(2, size)
+        before = outcome_of(start())
+        outcome = outcome_with(lambda: writer(name, contents))
+        if outcome not in [before, outcome_of(start()), refusal(name)]:
+            yield f"{writer.__name__} of {name} by {size - SIZE:+} bytes: {outcome}"
+
+
+def lost_reports():
+    """A change that overwrites no bytes still gets a report, so it's safe to replace by `mv`."""
+    for name, change in itertools.product(["fw", "markers"], [rename_over, make_private]):
+        contents = set_up(name)(2, SIZE + 4096)
+        before = outcome_of(start())
+        outcome = outcome_with(lambda: change(name, contents))
+        if outcome[0] != 0 or outcome not in [before, outcome_of(start())]:
+            yield f"{change.__name__} of {name}: {outcome}"
+
+
+failures = [*mixed_reports(), *lost_reports()]
+assert not failures, "\n".join(failures)
