@@ -15,6 +15,7 @@
 9. A report without `--notices` shows nothing of passages: it lists each hit, in the five blocks that README.md shows.
 10. With `--ignore-case`, retyping any of the list's letters from A to Z in the other case changes no offset and no count.
 11. Without `--ignore-case`, a marker matches only its own bytes, and markers that differ in case are different markers.
+12. A report is never made from parts of two builds, or of two marker lists, so far as the change can be noticed.
 
 ## Other rules
 - A section that starts inside the header or the table is rejected too.
@@ -22,6 +23,7 @@
 - An empty section overlaps nothing and makes no boundary, but its component is reported. It's rejected only if its offset is past the end of the image.
 - A hit that crosses between two sections of the same component still counts for none, and so does one that's partly in padding.
 - A hit that's outside every section counts for none, and is listed under a heading of its own.
+- A file that's only appended to or touched while it's being read counts as changed too. One that's only renamed, removed or given other permissions doesn't.
 - A component with no notice, or with only fragments, leaves the exit code 0.
 - With `--ignore-case`, each letter from A to Z in a marker matches that letter in either case, and every other byte matches only itself. That goes by bytes, so it also covers the letters of a UTF-16 marker.
 - With `--ignore-case`, markers that differ only in the case of those letters are repeats. The first keeps its spelling and its place in the list.

@@ -30,7 +30,7 @@ An image whose sections overlap or run past its end is rejected, and each offend
     $ head -c 130 example/demo.fw | out/fw-notices /dev/stdin example/markers.txt
     fw-notices: image rejected: section 3 (component 9) at 0x0000007c..0x0000009c runs past the image's end at 0x00000082
 
-Offsets count from the start of the image, and sections are numbered from 0 in the table's order. The exit code is 0 after a report, 1 for a rejected image, 2 for a bad command line, marker list or unreadable file, and 3 if the report couldn't be written. If its reader goes away, as with `| head`, it's 141.
+Offsets count from the start of the image, and sections are numbered from 0 in the table's order. The exit code is 0 after a report, 1 for a rejected image, 2 for a bad command line or marker list, or a file that can't be read or changes as it's read, and 3 if the report couldn't be written. If its reader goes away, as with `| head`, it's 141.
 
 ## Notices in their own words
 
@@ -87,6 +87,19 @@ Save the list as UTF-8, with LF or CR LF line endings. A list is refused if a ma
 
 The whole image is held in memory. A gigabyte takes about a second with a few markers, and three with a thousand, with `--ignore-case` or without. Sections that have none of the markers' bytes, such as erased flash, aren't searched. The search tables take up to a kilobyte for each byte of the markers, and a list that needs over 4 GB is refused. Each hit can cost a pass over the longest marker, which shows only with millions of hits. With `--notices`, a million hits take about a second.
 
+## Replacing a file during a run
+
+If the image or the marker list is overwritten while the tool is reading it, the tool says that it has changed, and exits with 2 and no report. It goes by the file's size and times, so **it can't notice every change:**
+
+- A copy that's half done when the tool starts, and is paused, or inside one long write, for as long as the tool reads. The tool then gets the half-written file.
+- A write that keeps the size and comes within one tick of the disk's clock after the last one. That's a few milliseconds, or 2 s on FAT.
+- A write through a memory mapping, or from another machine on a network disk, which may not move the times until later.
+- Any change to a device, or to the file that feeds a pipe.
+
+**To replace an image safely,** write the new one under another name in the same folder, and rename it into place. A run then reports on the whole of one build. The same goes for a list.
+
+    $ cp new.fw image.fw.part && mv image.fw.part image.fw
+
 ## What's proved
 
 The proofs cover what the tool works out, and stop where that becomes text. So what's printed is only tested, even where a rule below says "listed" or "line".
@@ -115,7 +128,7 @@ The proofs cover what the tool works out, and stop where that becomes text. So w
 **The command**
 - It scans the whole of the image that you named, for all the markers of the list that you named. Just those hits go to the report, in the form that you asked for. It ignores case, in the list and in the scan, exactly when you ask it to.
 - A rejected image gets exit code 1 and nothing on standard output. If its table is at fault, there's a line for each fault and for nothing else.
-- Every other image gets a report, unless the command line is bad, a file can't be read, or the list is refused. The exit code is then 0, or 3 if writing failed, unless the report's reader goes away first.
+- Every other image gets a report, unless the command line is bad, a file can't be read or has changed, or the list is refused. The exit code is then 0, or 3 if writing failed, unless the report's reader goes away first.
 - No input can crash the tool, short of running out of memory.
 
 The proofs trust Stet's libraries to read the command line and the files. They rely on the search library's own proof, for which it checks its tables on every run. They say nothing of time or memory.
@@ -126,5 +139,6 @@ The proofs trust Stet's libraries to read the command line and the files. They r
 - **The lines of `--notices`:** that passages which print alike share one line, with their lowest offset and the sum of their hits, and the lines' order, wording and headings. Whole reports are compared with a second model's, on generated images whose markers may be only part of a character. The values that `--shortest` refuses have fixed examples.
 - **A rejection's text:** that a fault's line names the right entries. On generated tables, valid or not, the printed lines have to name every offending entry and say nothing false. Every other refusal's message has a fixed example.
 - **That a badly saved list is refused.** Generated lists whose lines all have endings, saved in UTF-8, UTF-16 or UTF-32 and joined, have to be read as they were typed or else refused.
+- **That a file which changes is noticed.** The built tool is paused as it reads the image or the list, and that's overwritten by a smaller, an equal or a larger one, with its modification time kept or not. The outcome has to be one version's report, or a refusal. After a `mv` it has to be a report. On a simulated disk, a file is also overwritten before each step of reading it.
 - **Which lists are too large,** which the search library decides. The built tool has to accept a list of 0.5 MB and refuse one of 4.5 MB, both of random bytes. With `--ignore-case`, it has to refuse one of 5.5 MB.
 - **Real sizes and streams.** The built tool is run on 100,000 sections, 100,000 markers, 100,000 spellings of one marker, a million hits in one line, an image of over 4 GiB, a pipe and a full disk. Its time has to grow about as the numbers of markers, hits and sections do, with no option, with `--notices` and with `--ignore-case`.

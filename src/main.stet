@@ -7,6 +7,7 @@ import cli
 import io
 import system
 import ./fast_scan
+import ./input_file
 import ./layout { Layout }
 import ./letter_case
 import ./marker_list
@@ -57,14 +58,14 @@ fn print_report(hits: [Hit], sections: Layout, markers: [[u8]], image: [u8], for
 // Whether these are the bytes that were read from the file that the command line gives as IMAGE.
 spec fn is_named_image(image: [u8]) -> Bool {
   any cli.read<Options>(_, _, _, _, _) returned options {
-    any io.read(path, _) returned bytes { path == options.image.path() and bytes == image }
+    any input_file.read(path) returned bytes { path == options.image.path() and bytes == image }
   }
 }
 
 // The same for MARKERS.
 spec fn is_named_list(list: [u8]) -> Bool {
   any cli.read<Options>(_, _, _, _, _) returned options {
-    any io.read(path, _) returned bytes { path == options.markers.path() and bytes == list }
+    any input_file.read(path) returned bytes { path == options.markers.path() and bytes == list }
   }
 }
 
@@ -73,7 +74,8 @@ spec fn is_as_asked(ignore_case: Bool) -> Bool {
 }
 
 fn main() -> u8 {
-  // The whole of each file is used.
+  // The whole of each file is used, and no file is read without looking for a change.
+  claim never uses files except [input_file.read]
   claim before marker_list.read(list, _) { is_named_list(list) }
   claim before Layout.of(image) { is_named_image(image) }
 
@@ -123,14 +125,16 @@ fn main() -> u8 {
   claim Layout.of called
     or cli.read<Options> failed
     or (result == 2
-      and (io.read failed or marker_list.read failed or fast_scan.Searcher.of returned none))
+      and (input_file.read failed
+        or marker_list.read failed
+        or fast_scan.Searcher.of returned none))
   claim after Layout.of(_) returned _ {
     report.write called and result == if print_report failed { 3 } else { 0 }
   }
 
   options = cli.read<Options>("fw-notices") catch e { return cli.report(e) }
 
-  list = io.read(options.markers.path()) catch e { return complain(exit_bad_input, "{e}") }
+  list = input_file.read(options.markers.path()) catch e { return complain(exit_bad_input, "{e}") }
   markers = marker_list.read(list, options.ignore_case) catch e {
     return complain(exit_bad_input, "can't use {options.markers.text()}: {e.message}")
   }
@@ -138,7 +142,7 @@ fn main() -> u8 {
   searcher = fast_scan.Searcher.of(markers, options.ignore_case)
     else return complain(exit_bad_input, "can't use {options.markers.text()}: it's too large")
 
-  image = io.read(options.image.path()) catch e { return complain(exit_bad_input, "{e}") }
+  image = input_file.read(options.image.path()) catch e { return complain(exit_bad_input, "{e}") }
   sections = Layout.of(image) catch e {
     reasons: List<Text> = match e {
       section_table.BadHeader(header) => ["{header}"]
