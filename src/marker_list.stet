@@ -41,6 +41,11 @@ pub fn read(list: [u8], ignore_case: Bool) -> List<[u8]> {
     }
   }
 
+  // One byte would be found in nearly every component.
+  claim if succeeds {
+    every marker in result { marker.size >= 2 }
+  }
+
   // A list is refused only for a reason that's true of it, and accepted only if none is.
   claim if fails BadList(reason) { applies(reason, list) }
   claim if succeeds {
