@@ -16,6 +16,7 @@
 10. With `--ignore-case`, retyping any of the list's letters from A to Z in the other case changes no offset and no count.
 11. Without `--ignore-case`, a marker matches only its own bytes, and markers that differ in case are different markers.
 12. A report is never made from parts of two builds, or of two marker lists, so far as the change can be noticed.
+13. No marker is a single byte.
 
 ## Other rules
 - A section that starts inside the header or the table is rejected too.
@@ -28,7 +29,8 @@
 - With `--ignore-case`, each letter from A to Z in a marker matches that letter in either case, and every other byte matches only itself. That goes by bytes, so it also covers the letters of a UTF-16 marker.
 - With `--ignore-case`, markers that differ only in the case of those letters are repeats. The first keeps its spelling and its place in the list.
 - A line that lists a hit spells it as the list does, whatever its case in the image. A passage keeps the image's case, so passages that differ in case don't share a line.
-- A short marker is searched for as listed, with no warning.
+- A short marker of two bytes or more is searched for as listed, with no warning.
+- A list is refused for a marker of one byte only if there's no other reason to refuse it, apart from its size.
 - An entry that overlaps several others is named with at least one of them, and not with every one.
 - A marker list is refused if it has no markers or begins with a UTF-16 byte order mark, since it would make every component seem to lack a notice. So is one whose search tables would pass 4 GB, which takes megabytes of markers. The limit is the same with `--ignore-case`, but the tables are smaller, so a somewhat longer list fits.
 - A marker list may have CR LF line endings, and may begin with a UTF-8 byte order mark. It's refused if any other CR, or any other byte order mark of UTF-8 or UTF-16, would be part of a marker. It has no escapes or comments, so a marker may begin with `#`.

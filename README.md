@@ -77,6 +77,8 @@ It can be given with `--notices` and `--shortest`. A passage is still the image'
 
 Save the list as UTF-8, with LF or CR LF line endings. A list is refused if a marker has a stray CR, Ctrl-Z or byte order mark in it, or begins or ends with a NUL. Saving and joining files leave those, and the list would look right and give a wrong report. To find a UTF-16 string, leave off its outer NUL: the five bytes `G`, NUL, `P`, NUL, `L` find GPL in either byte order.
 
+A list is also refused if a marker is a single byte, which would give nearly every component a notice. That's what `©` becomes in Windows-1252, and what a lone `#` or a list that's cut short may leave. A longer marker needn't be UTF-8.
+
 **The image** has this layout, in which every number is an unsigned 32-bit little-endian integer.
 
 | Part | Size in bytes | Holds |
@@ -106,7 +108,7 @@ The proofs cover what the tool works out, and stop where that becomes text. So w
 
 **The marker list**
 - The markers are exactly the list's lines that aren't blank, in order, without repeats. With `--ignore-case`, a line that differs from an earlier one only in the case of A to Z is a repeat too.
-- A list is refused if it has no markers, if it has a UTF-16 byte order mark, or if a marker has a stray CR, Ctrl-Z or byte order mark, or a NUL at either end. The reason given is a true one. The only other reason is that the search library finds it too large, and which lists those are is only tested.
+- A list is refused if it has no markers, if it has a UTF-16 byte order mark, or if a marker has a stray CR, Ctrl-Z or byte order mark, or a NUL at either end. Failing those, it's refused if a marker is a single byte. The reason given is a true one. The only other reason is that the search library finds it too large, and which lists those are is only tested.
 
 **The image**
 - The table is read as laid out above. A header is refused exactly when it's bad, and for a true reason.

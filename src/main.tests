@@ -8,6 +8,9 @@ const sample_markers = "Copyright\nGPL\nMIT License\n"
 const outer_nul_message =
   "a marker begins or ends with a NUL, so save it as UTF-8, or leave that NUL off"
 
+const single_byte_message =
+  "a marker is a single byte, so save it as UTF-8, or make that marker longer"
+
 // The table ends at 0x3c. Section 3 is erased flash, and the last four bytes are padding.
 fn sample_image() -> List<u8> {
   images.with_table([(0x3c, 20, 7), (0x50, 10, 3), (0x5a, 11, 12), (0x65, 4, 9)], concat([
@@ -235,17 +238,18 @@ fn block(heading: Str, lines: [Text]) -> Text {
 }
 
 test "the whole report matches a simple model" (parts: List<Part>) with scenarios {
-  (image, stdout) = model(parts, [[:a, :b, :a], [:a, :b], [:b]])
-  with_files(image, "aba\nab\nb", () => {
+  (image, stdout) = model(parts, [[:a, :b, :a], [:a, :b], [:b, :a], [:b, :dot]])
+  with_files(image, "aba\nab\nba\nb.", () => {
     expect run_command("fw markers") == CommandResult { stdout }
   })
 }
 
 test "a count of a thousand has no comma, like the report's other numbers" with scenarios {
   parts = List.filled(200, Part { content: :both, owner: some(1), rank: 0 })
-  (image, stdout) = model(parts, [[:b], [:dot], [:a], [:dot, :a]])
+  markers: List<Marker> = [[:b, :dot], [:a, :b], [:dot, :a], [:a, :b, :dot], [:b, :dot, :a]]
+  (image, stdout) = model(parts, markers)
   expect stdout.contains("component 1: 1000 hits")
-  with_files(image, "b\n.\na\n.a", () => {
+  with_files(image, "b.\nab\n.a\nab.\nb.a", () => {
     expect run_command("fw markers") == CommandResult { stdout }
   })
 }
@@ -277,6 +281,10 @@ fn has_outer_nul(marker: Marker) -> Bool {
   bytes.starts_with([0]) or bytes.ends_with([0])
 }
 
+fn is_single_byte(marker: Marker) -> Bool { bytes_of(marker).size == 1 and marker != [:space] }
+
+fn is_refused(marker: Marker) -> Bool { has_outer_nul(marker) or is_single_byte(marker) }
+
 fn expect_right_report(parts: [Part], file: ListFile, ignore_case: Bool) {
   (list, markers) = write_list(file, ignore_case)
   (image, stdout) = model(parts, markers, ignore_case)
@@ -286,6 +294,8 @@ fn expect_right_report(parts: [Part], file: ListFile, ignore_case: Bool) {
       expect outcome == refusal(2, ["can't use markers: it has no markers"])
     } else if markers.any(marker => has_outer_nul(marker)) {
       expect outcome == refusal(2, ["can't use markers: {outer_nul_message}"])
+    } else if markers.any(marker => is_single_byte(marker)) {
+      expect outcome == refusal(2, ["can't use markers: {single_byte_message}"])
     } else {
       expect outcome == CommandResult { stdout }
     }
@@ -293,11 +303,11 @@ fn expect_right_report(parts: [Part], file: ListFile, ignore_case: Bool) {
 }
 
 test "it matches for any list of markers" (parts: List<Part>, file: ListFile) with scenarios {
-  // A long list nearly always has an outer NUL, so it's also tried without those lines.
+  // A long list nearly always has a line that's refused, so it's also tried without those.
   usable = ListFile {
     ..file,
-    lines: file.lines.filter(line => not has_outer_nul(line.marker)),
-    unended_line: if has_outer_nul(file.unended_line) { [] } else { file.unended_line },
+    lines: file.lines.filter(line => not is_refused(line.marker)),
+    unended_line: if is_refused(file.unended_line) { [] } else { file.unended_line },
   }
 
   expect_right_report(parts, each(file, usable), ignore_case: each(false, true))
@@ -305,7 +315,7 @@ test "it matches for any list of markers" (parts: List<Part>, file: ListFile) wi
 
 // A letter of the list as it was first typed, and whether it's then retyped in the other case.
 data Typed { is_a: Bool, is_capital: Bool, is_retyped: Bool }
-type TypedLine = List<Typed> where 1 <= it.size <= 3
+type TypedLine = List<Typed> where 2 <= it.size <= 3
 
 fn typed_list(lines: [TypedLine], is_after: Bool) -> Text {
   var list = ""
@@ -398,7 +408,7 @@ fn owed_lines(entries: [(Int, Int, Int)], image_size: Int) -> List<List<Text>> {
 fn expect_right_verdict(entries: [(Int, Int, Int)], body_size: Size) {
   image = images.with_table(entries, "G".repeat(body_size))
   groups = owed_lines(entries, image.size)
-  with_files(image, "G", () => {
+  with_files(image, "GG", () => {
     outcome = run_command("fw markers")
     lines = outcome.stderr.lines().map(line => Text(line))
     expect outcome.exit_code == if groups.is_empty() { 0 } else { 1 }

@@ -11,6 +11,7 @@ pub table BadList | message: LogLine {
   stray_mark      | "a marker has a byte order mark in it, as happens when files are joined"
   stray_ctrl_z    | "a marker has a Ctrl-Z in it, as happens when files are joined without copy /b"
   outer_nul       | "a marker begins or ends with a NUL, so save it as UTF-8, or leave that NUL off"
+  single_byte     | "a marker is a single byte, so save it as UTF-8, or make that marker longer"
 }
 
 const utf8_byte_order_mark: [u8] = [0xef, 0xbb, 0xbf]
@@ -50,6 +51,10 @@ pub fn read(list: [u8], ignore_case: Bool) -> List<[u8]> {
   claim if fails BadList(reason) { applies(reason, list) }
   claim if succeeds {
     every reason: BadList { not applies(reason, list) }
+  }
+
+  claim if fails BadList(reason) and reason == :single_byte {
+    every other: BadList { other == reason or not applies(other, list) }
   }
 
   // These lists would find nothing, and so pass for an image that has no notices.
@@ -112,6 +117,10 @@ pub fn read(list: [u8], ignore_case: Bool) -> List<[u8]> {
 
   prove not applies(:stray_mark, list)
   prove not applies(:stray_ctrl_z, list)
+
+  // This comes last, since the other reasons say better how to mend a badly saved list.
+  if markers.any(marker => marker.size == 1) { fail BadList.single_byte }
+  prove not applies(:single_byte, list)
   markers
 }
 
@@ -162,6 +171,7 @@ spec fn applies(reason: BadList, list: [u8]) -> Bool {
     :outer_nul => any line in lines_of(list) {
       line.size > 0 and (line[0] == 0 or line[line.size - 1] == 0)
     }
+    :single_byte => any line in lines_of(list) { line.size == 1 and not is_blank(line) }
   }
 }
 

@@ -19,7 +19,7 @@ test "when case is ignored, the first spelling of a marker is kept, in its place
 }
 
 test "markers that differ in any other way still aren't repeats" {
-  markers: List<Text> = ["É", "é", "[", "\{", "@", "`"]
+  markers: List<Text> = ["É", "é", "[c", "\{c", "@c", "`c"]
   expect read_texts(markers.join("\n"), ignore_case: true) == markers
 }
 
@@ -27,7 +27,21 @@ test "a list that was saved on Windows has the same markers" {
   expect read_texts(concat([utf8_byte_order_mark, "GPL\r\n\r\nMIT\r\n"])) == ["GPL", "MIT"]
 }
 
-test "a marker needn't be UTF-8" { expect read_each([0xa9, '\n'])[0] == [0xa9] }
+test "a marker needn't be UTF-8" { expect read_each([0xa9, '2', '\n'])[0] == [0xa9, '2'] }
+
+test "a marker of one byte is refused, wherever it is" {
+  before = each(concat(["GPL\n"]), copy utf8_byte_order_mark, List<u8>())
+  byte: u8 = each('M', '#', 0xa0, 0xa9, 0x0b)
+  expect read_each(concat([before, [byte], each("", "\n", "\r\nMIT")])) fails :single_byte
+}
+
+test "any other reason for refusing a list comes first, even from a later line" {
+  expect read_each([0xff, 0xfe, 'G', '\n', 'M']) fails :utf16
+  expect read_each(each("M\nGPL\0", "\0")) fails :outer_nul
+  expect read_each("M\nGPL\rMIT") fails :stray_cr
+  expect read_each(concat(["M\n", utf8_byte_order_mark, "MIT"])) fails :stray_mark
+  expect read_each(each("M\nGPL\n\u{1a}", "\u{1a}")) fails :stray_ctrl_z
+}
 
 test "a list that could find nothing is refused" {
   expect read_each(each("", "\n \n")) fails :no_markers
@@ -138,16 +152,23 @@ test "however a list was saved and joined, it's read as typed or else refused" (
 }
 
 // A longer list nearly always has several reasons to be refused, which would hide a missing one.
-test "so is every list of one letter, alone or after a plain one" {
+test "so is every list of one letter, once or twice, alone or after a plain list" {
   file = Saved {
-    words: [[each(Letter.all)]],
+    words: [List.filled(each(1, 2), each(Letter.all))],
     encoding: each(Encoding.all),
     has_mark: each(false, true),
     ending: each(Ending.all),
     has_ctrl_z: each(false, true),
   }
 
-  plain = Saved { words: [[:g]], encoding: :utf8, has_mark: false, ending: :lf, has_ctrl_z: false }
+  plain = Saved {
+    words: [[:g, :g]],
+    encoding: :utf8,
+    has_mark: false,
+    ending: :lf,
+    has_ctrl_z: false,
+  }
+
   expect_typed_or_refused([file])
   expect_typed_or_refused([plain, file])
 }

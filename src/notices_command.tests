@@ -211,15 +211,17 @@ table Piece | bytes: List<u8> {
   euros_99  | copy "€".repeat(33).bytes
 }
 
-// Some markers overlap others, some aren't text, and some are only part of a character.
+// Some markers overlap others, some aren't text, and some begin or end inside a character.
 table Marker | bytes: [u8] {
   gpl        | "GPL"
   pl         | "PL"
   wide       | "L\0G"
   copyright  | "©"
-  lead       | [0xc2]
-  trail      | [0xa9]
-  middle     | [0x82]
+  then_lead  | ['L', 0xc2]
+  trail_then | [0xa9, 'G']
+  euro_start | [0xe2, 0x82]
+  euro_end   | [0x82, 0xac]
+  middle     | [0x9f, 0x98]
 }
 
 type Owner = u32 where it <= 2

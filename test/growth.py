@@ -58,8 +58,8 @@ def components_with_only_fragments(n):
 
 
 def passages_that_are_joined_late(n):
-    """Each euro sign has a passage of one byte, until the next GPL's text reaches back over it."""
-    return [("€" * 7 + "GPL").encode() * n], [b"\x82", b"GPL"], 8 * n
+    """Each emoji has a passage of two bytes, until the next GPL's text reaches back over it."""
+    return [("😀" * 7 + "GPL").encode() * n], [b"\x9f\x98", b"GPL"], 8 * n
 
 
 def cpu_seconds():

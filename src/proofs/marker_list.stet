@@ -57,6 +57,7 @@ proof fn retyping_keeps_reasons(list: [u8], retyped: [u8]) {
   prove if applies(:stray_mark, list) { applies(:stray_mark, retyped) }
   prove if applies(:stray_ctrl_z, list) { applies(:stray_ctrl_z, retyped) }
   prove if applies(:outer_nul, list) { applies(:outer_nul, retyped) }
+  prove if applies(:single_byte, list) { applies(:single_byte, retyped) }
 }
 
 proof fn retyping_keeps_line(line: [u8], retyped: [u8]) {
