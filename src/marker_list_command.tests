@@ -36,3 +36,29 @@ test "a list that has a marker of one byte is refused" with scenarios {
     refusal("a marker is a single byte, so save it as UTF-8, or make that marker longer"),
   )
 }
+
+test "a line of no-break or zero-width spaces is blank" with scenarios {
+  image = two_components("© Acme\0", "10\u{a0}kB \u{200b}\u{a0}\t\0")
+  stdout = """
+    Hits: 1
+      0x00000024  "©"  section 0 (component 1)
+
+    Straddling a section boundary, counted for no component: 0
+
+    Outside every section, counted for no component: 0
+
+    Components: 2
+      component 1: 1 hit
+      component 2: 0 hits
+
+    Components with no notice: 1
+      component 2
+
+    """
+  expect_outcome("", image, "\u{a0}\n©\n \u{200b}\u{a0}\t\r\n\u{200b}", CommandResult { stdout })
+}
+
+test "a list of only such lines has no markers" with scenarios {
+  image = two_components("Copyright Acme\0", "Main #2\0")
+  expect_outcome("", image, "\u{a0}\n\u{200b}\n", refusal("it has no markers"))
+}
