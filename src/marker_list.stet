@@ -136,7 +136,17 @@ spec fn lines_of(list: [u8]) -> List<List<u8>> {
 }
 
 spec fn is_blank(line: [u8]) -> Bool {
-  every byte in line { byte is ' ' | '\t' | '\r' | '\n' | 12 }
+  every at in 0..line.size { is_in_space(line, at) }
+}
+
+// Whether this byte is white space, or any part of a no-break or a zero-width space.
+spec fn is_in_space(line: [u8], at: Int) -> Bool {
+  line.get(at) is some(' ' | '\t' | '\r' | '\n' | 12)
+    or appears_at(line, [0xc2, 0xa0], at)
+    or appears_at(line, [0xc2, 0xa0], at - 1)
+    or appears_at(line, [0xe2, 0x80, 0x8b], at)
+    or appears_at(line, [0xe2, 0x80, 0x8b], at - 1)
+    or appears_at(line, [0xe2, 0x80, 0x8b], at - 2)
 }
 
 spec fn is_repeat(line: [u8], markers: [[u8]], ignore_case: Bool) -> Bool {

@@ -13,6 +13,30 @@ test "blank lines and repeats are left out" {
   expect read_texts("\nGPL\n \t\nMIT\nGPL\ngpl\n") == ["GPL", "MIT", "gpl"]
 }
 
+// Spaces of each kind, their bytes one at a time, and other characters that look blank.
+table Filler | bytes: [u8] {
+  space      | " "
+  tab        | "\t"
+  form_feed  | "\u{c}"
+  no_break   | "\u{a0}"
+  zero_width | "\u{200b}"
+  byte_c2    | [0xc2]
+  byte_a0    | [0xa0]
+  byte_e2    | [0xe2]
+  byte_80    | [0x80]
+  byte_8b    | [0x8b]
+  thin       | "\u{2009}"
+  non_joiner | "\u{200c}"
+}
+
+test "a line is left out exactly when all its characters are spaces" {
+  line = concat([each(Filler.all).bytes, each(Filler.all).bytes, each(Filler.all).bytes])
+  is_spaces = line.utf8() is some(text)
+    and text.char_list().all(char => { char is ' ' | '\t' | '\u{c}' | '\u{a0}' | '\u{200b}' })
+
+  expect read(concat(["GPL\n", line]), ignore_case: false).has(line) == not is_spaces
+}
+
 test "when case is ignored, the first spelling of a marker is kept, in its place" {
   expect read_texts("gplV3\nLGPL\ngpl\nGPL\nGPLv3\nGpl\n", ignore_case: true)
     == ["gplV3", "LGPL", "gpl"]
