@@ -16,7 +16,7 @@
 10. With `--ignore-case`, retyping any of the list's letters from A to Z in the other case changes no offset and no count.
 11. Without `--ignore-case`, a marker matches only its own bytes, and markers that differ in case are different markers.
 12. A report is never made from parts of two builds, or of two marker lists, so far as the change can be noticed.
-13. No marker is a single byte.
+13. No marker is a single byte or a blank line.
 
 ## Other rules
 - A section that starts inside the header or the table is rejected too.

@@ -73,7 +73,7 @@ It can be given with `--notices` and `--shortest`. A passage is still the image'
 
 ## The inputs
 
-**The marker list** has one marker on each line, matched byte for byte, spaces included, and case too unless you give `--ignore-case`. Blank lines and repeats are ignored. Markers that overlap in the image, such as `LGPL` and `GPL`, are each a hit. A short marker also turns up by chance in code or compressed data, and keeps its component off the list of those with no notice: the example's `©` about 16 times in a megabyte, and `GPL` once in 16 MB. So for a real image prefer long ones, or use `--notices`.
+**The marker list** has one marker on each line, matched byte for byte, spaces included, and case too unless you give `--ignore-case`. Blank lines and repeats are ignored. A line is blank if it has only ASCII white space, no-break spaces (U+00A0) and zero-width spaces (U+200B), in UTF-8. Markers that overlap in the image, such as `LGPL` and `GPL`, are each a hit. A short marker also turns up by chance in code or compressed data, and keeps its component off the list of those with no notice: the example's `©` about 16 times in a megabyte, and `GPL` once in 16 MB. So for a real image prefer long ones, or use `--notices`.
 
 Save the list as UTF-8, with LF or CR LF line endings. A list is refused if a marker has a stray CR, Ctrl-Z or byte order mark in it, or begins or ends with a NUL. Saving and joining files leave those, and the list would look right and give a wrong report. To find a UTF-16 string, leave off its outer NUL: the five bytes `G`, NUL, `P`, NUL, `L` find GPL in either byte order.
 

@@ -19,6 +19,10 @@ const utf16_le_byte_order_mark: [u8] = [0xff, 0xfe]
 const utf16_be_byte_order_mark: [u8] = [0xfe, 0xff]
 const ctrl_z: u8 = 0x1a
 
+// In UTF-8. Text that's pasted from a web page often has these.
+const no_break_space: [u8] = [0xc2, 0xa0]
+const zero_width_space: [u8] = [0xe2, 0x80, 0x8b]
+
 // Returns each marker once, in the order of the list. A marker is its line's exact bytes, spaces
 // included. Blank lines are left out, and so is a line that matches an earlier one.
 pub fn read(list: [u8], ignore_case: Bool) -> List<[u8]> {
@@ -92,10 +96,9 @@ pub fn read(list: [u8], ignore_case: Bool) -> List<[u8]> {
       }
     }
 
-    proof trims_to_nothing(line)
     key = letter_case.key(line, ignore_case)
     prove if seen.has(key) { is_clean(line) } by { repeats_are_clean(line, markers, ignore_case) }
-    if line.trim().is_empty() or seen.has(key) { continue }
+    if has_only_spaces(line) or seen.has(key) { continue }
 
     // An editor doesn't show these, so the marker would look right and find nothing.
     if line.has('\r') { fail BadList.stray_cr }
@@ -122,6 +125,28 @@ pub fn read(list: [u8], ignore_case: Bool) -> List<[u8]> {
   if markers.any(marker => marker.size == 1) { fail BadList.single_byte }
   prove not applies(:single_byte, list)
   markers
+}
+
+fn has_only_spaces(line: [u8]) -> Bool {
+  claim result == is_blank(line)
+
+  var at: Size = 0
+  while at < line.size {
+    invariant at <= line.size and every i in 0..at { is_in_space(line, i) }
+    invariant at == 0 or line[at - 1] is not 0xc2 | 0xe2 | 0x80  // It's between characters.
+
+    if line[at].is_space() {
+      at += 1
+    } else if line[at..].starts_with(no_break_space) {
+      at += no_break_space.size
+    } else if line[at..].starts_with(zero_width_space) {
+      at += zero_width_space.size
+    } else {
+      return false
+    }
+  }
+
+  true
 }
 
 fn has_byte_order_mark(line: [u8]) -> Bool {
@@ -184,8 +209,6 @@ spec fn applies(reason: BadList, list: [u8]) -> Bool {
     :single_byte => any line in lines_of(list) { line.size == 1 and not is_blank(line) }
   }
 }
-
-proof fn trims_to_nothing(line: [u8]) { claim line.trim().is_empty() == is_blank(line) }
 
 // A repeat needs no tests of its own, since it differs from its marker only in letters.
 proof fn repeats_are_clean(line: [u8], markers: [[u8]], ignore_case: Bool) {
