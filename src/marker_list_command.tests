@@ -62,3 +62,39 @@ test "a list of only such lines has no markers" with scenarios {
   image = two_components("Copyright Acme\0", "Main #2\0")
   expect_outcome("", image, "\u{a0}\n\u{200b}\n", refusal("it has no markers"))
 }
+
+// The report when only component 2 has a hit, at 0x30.
+fn report_of_second(marker: Str) -> Text {
+  """
+    Hits: 1
+      0x00000030  "{marker}"  section 1 (component 2)
+
+    Straddling a section boundary, counted for no component: 0
+
+    Outside every section, counted for no component: 0
+
+    Components: 2
+      component 1: 0 hits
+      component 2: 1 hit
+
+    Components with no notice: 1
+      component 1
+
+    """
+}
+
+test "a marker that ends with a space is searched for as it is, with a warning" with scenarios {
+  image = two_components("MIT License\n", "MIT License v2\n")
+  expect_outcome("", image, "MIT License \n", CommandResult {
+    stdout: report_of_second("MIT License "),
+    stderr: "fw-notices: warning: the marker \"MIT License \" ends with a space\n",
+  })
+}
+
+test "so is one that has a no-break space" with scenarios {
+  image = two_components("MIT License\n", "mit\u{a0}license\n")
+  expect_outcome("--ignore-case", image, "MIT\u{a0}License\n", CommandResult {
+    stdout: report_of_second("MIT\u{a0}License"),
+    stderr: "fw-notices: warning: the marker \"MIT\u{a0}License\" has a no-break space\n",
+  })
+}
