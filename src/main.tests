@@ -133,6 +133,7 @@ table Content | bytes: [u8] {
   words       | "b a©A"
   capitals    | "BA"
   wide        | "a\0b"
+  pasted      | "a\u{a0}\u{200b}\t"
   erased      | [0xff, 0xff]
 }
 
@@ -149,6 +150,9 @@ table Symbol | bytes: [u8]  | shown: Str {
   capital_a  | "A"          | "A"
   capital_b  | "B"          | "B"
   space      | " "          | " "
+  tab        | "\t"         | `\x09`
+  no_break   | "\u{a0}"     | "\u{a0}"
+  zero_width | "\u{200b}"   | "\u{200b}"
   dot        | "."          | "."
   copyright  | "©"          | "©"
   erased     | [0xff]       | `\xff`
@@ -160,6 +164,12 @@ table Symbol | bytes: [u8]  | shown: Str {
 type Marker = List<Symbol> where it.size <= 3
 
 fn bytes_of(marker: Marker) -> List<u8> { marker.flat_map(symbol => copy symbol.bytes) }
+
+fn shown(marker: Marker) -> Text { marker.map(symbol => symbol.shown).join("") }
+
+fn is_blank(marker: Marker) -> Bool {
+  marker.all(symbol => symbol is :space | :tab | :no_break | :zero_width)
+}
 
 // Whether they're the same, but for the case of the letters from A to Z if that's ignored.
 fn are_alike(bytes: [u8], others: [u8], ignore_case: Bool) -> Bool {
@@ -202,8 +212,7 @@ fn model(parts: [Part], markers: [Marker], ignore_case: Bool = false) -> (List<u
       numbers.dedup()
       labels =
         numbers.filter_map(number => number.map(n => "section {n} (component {entries[n].2})"))
-      name = marker.map(symbol => symbol.shown).join("")
-      line = "0x{at.hex(8)}  \"{name}\"  {labels.join(", ")}"
+      line = "0x{at.hex(8)}  \"{shown(marker)}\"  {labels.join(", ")}"
       match numbers[..] {
         [none] => outside.push(line.trim())
         [some(number)] => {
@@ -270,7 +279,7 @@ fn write_list(file: ListFile, ignore_case: Bool) -> (List<u8>, List<Marker>) {
   var markers = List<Marker>()
   for marker in file.lines.map(line => line.marker) + [file.unended_line] {
     is_repeat = markers.any(earlier => are_alike(bytes_of(earlier), bytes_of(marker), ignore_case))
-    if marker.any(symbol => symbol != :space) and not is_repeat { markers.push(marker) }
+    if not is_blank(marker) and not is_repeat { markers.push(marker) }
   }
 
   (bytes, markers)
@@ -281,9 +290,26 @@ fn has_outer_nul(marker: Marker) -> Bool {
   bytes.starts_with([0]) or bytes.ends_with([0])
 }
 
-fn is_single_byte(marker: Marker) -> Bool { bytes_of(marker).size == 1 and marker != [:space] }
+fn is_single_byte(marker: Marker) -> Bool { bytes_of(marker).size == 1 and not is_blank(marker) }
 
 fn is_refused(marker: Marker) -> Bool { has_outer_nul(marker) or is_single_byte(marker) }
+
+fn model_warnings(markers: [Marker]) -> Text {
+  var lines = ""
+  for marker in markers {
+    var faults = List<Text>()
+    for (verb, edge) in [("begins", marker[0]), ("ends", marker[marker.size - 1])] {
+      if edge is :space | :tab { faults.push("{verb} with a {edge.name}") }
+    }
+
+    if marker.has(:no_break) { faults.push("has a no-break space") }
+    if marker.has(:zero_width) { faults.push("has a zero-width space") }
+    if faults.is_empty() { continue }
+    lines.add("fw-notices: warning: the marker \"{shown(marker)}\" {faults.join(" and ")}\n")
+  }
+
+  lines
+}
 
 fn expect_right_report(parts: [Part], file: ListFile, ignore_case: Bool) {
   (list, markers) = write_list(file, ignore_case)
@@ -297,7 +323,7 @@ fn expect_right_report(parts: [Part], file: ListFile, ignore_case: Bool) {
     } else if markers.any(marker => is_single_byte(marker)) {
       expect outcome == refusal(2, ["can't use markers: {single_byte_message}"])
     } else {
-      expect outcome == CommandResult { stdout }
+      expect outcome == CommandResult { stdout, stderr: model_warnings(markers) }
     }
   })
 }
@@ -311,6 +337,20 @@ test "it matches for any list of markers" (parts: List<Part>, file: ListFile) wi
   }
 
   expect_right_report(parts, each(file, usable), ignore_case: each(false, true))
+}
+
+test "a marker is warned of wherever its spaces are, and its repeats aren't" with scenarios {
+  symbols: List<Symbol> = [:a, :capital_a, :space, :tab, :no_break, :zero_width]
+  first = each(symbols)
+  var lines = List<Line>()
+  for middle in symbols {
+    for last in symbols {
+      lines.push(Line { marker: [first, middle, last], ends_with_cr_lf: true })
+    }
+  }
+
+  file = ListFile { has_byte_order_mark: false, lines: lines + lines, unended_line: [:b, :b] }
+  expect_right_report([], file, ignore_case: each(false, true))
 }
 
 // A letter of the list as it was first typed, and whether it's then retyped in the other case.
