@@ -30,6 +30,7 @@
 - With `--ignore-case`, markers that differ only in the case of those letters are repeats. The first keeps its spelling and its place in the list.
 - A line that lists a hit spells it as the list does, whatever its case in the image. A passage keeps the image's case, so passages that differ in case don't share a line.
 - A short marker of two bytes or more is searched for as listed, with no warning.
+- Warnings are printed after the report, and only if all of it was written. So there are none with exit code 3 or 141.
 - A list is refused for a marker of one byte only if there's no other reason to refuse it, apart from its size.
 - An entry that overlaps several others is named with at least one of them, and not with every one.
 - A marker list is refused if it has no markers or begins with a UTF-16 byte order mark, since it would make every component seem to lack a notice. So is one whose search tables would pass 4 GB, which takes megabytes of markers. The limit is the same with `--ignore-case`, but the tables are smaller, so a somewhat longer list fits.

@@ -75,6 +75,10 @@ It can be given with `--notices` and `--shortest`. A passage is still the image'
 
 **The marker list** has one marker on each line, matched byte for byte, spaces included, and case too unless you give `--ignore-case`. Blank lines and repeats are ignored. A line is blank if it has only ASCII white space, no-break spaces (U+00A0) and zero-width spaces (U+200B), in UTF-8. Markers that overlap in the image, such as `LGPL` and `GPL`, are each a hit. A short marker also turns up by chance in code or compressed data, and keeps its component off the list of those with no notice: the example's `©` about 16 times in a megabyte, and `GPL` once in 16 MB. So for a real image prefer long ones, or use `--notices`.
 
+A space that you can't see is searched for too, so `MIT License` with a space after it misses a bare `MIT License`. After the report, standard error has a warning for each marker that begins or ends with a space or a tab, or has a no-break or zero-width space anywhere. It changes neither the report nor the exit code. **Other invisible characters aren't noticed,** such as a soft hyphen or a thin space, in a marker or alone on a line.
+
+    fw-notices: warning: the marker "MIT License " ends with a space
+
 Save the list as UTF-8, with LF or CR LF line endings. A list is refused if a marker has a stray CR, Ctrl-Z or byte order mark in it, or begins or ends with a NUL. Saving and joining files leave those, and the list would look right and give a wrong report. To find a UTF-16 string, leave off its outer NUL: the five bytes `G`, NUL, `P`, NUL, `L` find GPL in either byte order.
 
 A list is also refused if a marker is a single byte, which would give nearly every component a notice. That's what `©` becomes in Windows-1252, and what a lone `#` or a list that's cut short may leave. A longer marker needn't be UTF-8.
@@ -131,6 +135,7 @@ The proofs cover what the tool works out, and stop where that becomes text. So w
 - It scans the whole of the image that you named, for all the markers of the list that you named. Just those hits go to the report, in the form that you asked for. It ignores case, in the list and in the scan, exactly when you ask it to.
 - A rejected image gets exit code 1 and nothing on standard output. If its table is at fault, there's a line for each fault and for nothing else.
 - Every other image gets a report, unless the command line is bad, a file can't be read or has changed, or the list is refused. The exit code is then 0, or 3 if writing failed, unless the report's reader goes away first.
+- The list's markers are looked over for warnings exactly when a whole report has been written.
 - No input can crash the tool, short of running out of memory.
 
 The proofs trust Stet's libraries to read the command line and the files. They rely on the search library's own proof, for which it checks its tables on every run. They say nothing of time or memory.
@@ -140,6 +145,7 @@ The proofs trust Stet's libraries to read the command line and the files. They r
 - **The report's text:** that each hit and count is printed under the right heading, with the right offset, marker and sections, spelled as in the list, and in order. Whole reports are compared with a simple model's, on generated images and generated marker lists, with `--ignore-case` and without.
 - **The lines of `--notices`:** that passages which print alike share one line, with their lowest offset and the sum of their hits, and the lines' order, wording and headings. Whole reports are compared with a second model's, on generated images whose markers may be only part of a character. The values that `--shortest` refuses have fixed examples.
 - **A rejection's text:** that a fault's line names the right entries. On generated tables, valid or not, the printed lines have to name every offending entry and say nothing false. Every other refusal's message has a fixed example.
+- **The warnings:** which markers get one, and their wording and order. All of standard error is compared with a model's, on generated lists.
 - **That a badly saved list is refused.** Generated lists whose lines all have endings, saved in UTF-8, UTF-16 or UTF-32 and joined, have to be read as they were typed or else refused.
 - **That a file which changes is noticed.** The built tool is paused as it reads the image or the list, and that's overwritten by a smaller, an equal or a larger one, with its modification time kept or not. The outcome has to be one version's report, or a refusal. After a `mv` it has to be a report. On a simulated disk, a file is also overwritten before each step of reading it.
 - **Which lists are too large,** which the search library decides. The built tool has to accept a list of 0.5 MB and refuse one of 4.5 MB, both of random bytes. With `--ignore-case`, it has to refuse one of 5.5 MB.

@@ -55,6 +55,12 @@ fn print_report(hits: [Hit], sections: Layout, markers: [[u8]], image: [u8], for
   io.with_stdout(add => report.write(hits, sections, markers, image, form, add))
 }
 
+fn print_warnings(markers: [[u8]]) {
+  for marker in markers {
+    if report.warning(marker) is some(warning) { io.print_error("fw-notices: warning: {warning}") }
+  }
+}
+
 // Whether these are the bytes that were read from the file that the command line gives as IMAGE.
 spec fn is_named_image(image: [u8]) -> Bool {
   any cli.read<Options>(_, _, _, _, _) returned options {
@@ -132,6 +138,12 @@ fn main() -> u8 {
     report.write called and result == if print_report failed { 3 } else { 0 }
   }
 
+  // Warnings come with every whole report and at no other time, and are about its markers.
+  claim (print_warnings called) == (print_report returned _)
+  claim before print_warnings(markers) {
+    any marker_list.read(_, _) returned listed { listed == markers }
+  }
+
   options = cli.read<Options>("fw-notices") catch e { return cli.report(e) }
 
   list = input_file.read(options.markers.path()) catch e { return complain(exit_bad_input, "{e}") }
@@ -149,7 +161,12 @@ fn main() -> u8 {
       layout.BadTable(bad) => bad.faults.map(fault => report.describe(fault, image.size))
     }
 
-    for reason in reasons { io.print_error(rejection(reason)) }
+    for number, reason in reasons {
+      invariant every i in 0..number { io.print_error(rejection(reasons[i])) called }
+
+      io.print_error(rejection(reason))
+    }
+
     return exit_rejected
   }
 
@@ -158,6 +175,7 @@ fn main() -> u8 {
     return complain(exit_output_lost, "the report is incomplete: {e.text()}")
   }
 
+  print_warnings(markers)
   0
 }
 

@@ -127,6 +127,27 @@ pub fn read(list: [u8], ignore_case: Bool) -> List<[u8]> {
   markers
 }
 
+// A space that's searched for like any other byte, though the list's author may not have seen it.
+pub table UnseenSpace | words: Str {
+  leading_space       | "begins with a space"
+  leading_tab         | "begins with a tab"
+  trailing_space      | "ends with a space"
+  trailing_tab        | "ends with a tab"
+  no_break            | "has a no-break space"
+  zero_width          | "has a zero-width space"
+}
+
+pub fn unseen_spaces(marker: [u8]) -> List<UnseenSpace> {
+  UnseenSpace.all.filter(kind => match kind {
+    :leading_space => marker.first() == ' '
+    :leading_tab => marker.first() == '\t'
+    :trailing_space => marker.last() == ' '
+    :trailing_tab => marker.last() == '\t'
+    :no_break => marker.contains(no_break_space)
+    :zero_width => marker.contains(zero_width_space)
+  })
+}
+
 fn has_only_spaces(line: [u8]) -> Bool {
   claim result == is_blank(line)
 

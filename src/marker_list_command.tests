@@ -5,13 +5,12 @@ import server/scenarios { CommandResult, run_command }
 import ./images
 import ./main as command
 
+fn with_files(image: [u8], markers: [u8], scene: fn()) {
+  scenarios.run(command.main, autostart: false, files: [("fw", image), ("markers", markers)], scene)
+}
+
 fn expect_outcome(options: Str, image: [u8], markers: [u8], outcome: CommandResult) {
-  scenarios.run(
-    command.main,
-    autostart: false,
-    files: [("fw", image), ("markers", markers)],
-    () => { expect run_command("{options} fw markers".trim()) == outcome },
-  )
+  with_files(image, markers, () => { expect run_command("{options} fw markers".trim()) == outcome })
 }
 
 fn refusal(reason: Str) -> CommandResult {
@@ -96,5 +95,31 @@ test "so is one that has a no-break space" with scenarios {
   expect_outcome("--ignore-case", image, "MIT\u{a0}License\n", CommandResult {
     stdout: report_of_second("MIT\u{a0}License"),
     stderr: "fw-notices: warning: the marker \"MIT\u{a0}License\" has a no-break space\n",
+  })
+}
+
+test "a warning quotes its marker as the report does, however long or odd" with scenarios {
+  marker = concat(["\t\"\\", [0x1b, 0xa9, 0], "\u{200b}\u{202e}\u{a0}", "x".repeat(5000), " "])
+  name = "\"\\x09\\\"\\\\\\x1b\\xa9\\x00\u{200b}\\xe2\\x80\\xae\u{a0}{"x".repeat(5000)} \""
+  faults = [
+    "begins with a tab",
+    "ends with a space",
+    "has a no-break space",
+    "has a zero-width space",
+  ]
+  with_files(two_components(marker, ""), marker, () => {
+    outcome = run_command(each("fw markers", "--notices fw markers"))
+    expect outcome.exit_code == 0 and outcome.stdout.contains(name)
+    expect outcome.stderr == "fw-notices: warning: the marker {name} {faults.join(" and ")}\n"
+  })
+}
+
+test "there's no warning without a report" with scenarios {
+  with_files(two_components("GPL ", ""), "GPL \n", () => {
+    scenarios.write_file("short", two_components("GPL ", "")[..0x26])
+    scenarios.write_file("refused", "GPL \nM\n")
+    (files, exit_code) = each(("short markers", 1), ("x markers", 2), ("fw refused", 2))
+    outcome = run_command(files)
+    expect outcome.exit_code == exit_code and not outcome.stderr.contains("warning")
   })
 }

@@ -1,8 +1,9 @@
-// Words the report, and the reasons for rejecting a table.
+// Words the report, its warnings, and the reasons for rejecting a table.
 
 import io
 import ./findings { Findings }
 import ./layout { Fault, Layout }
+import ./marker_list
 import ./notices { Line, Listing }
 import ./passages
 import ./plain_scan { Hit }
@@ -110,6 +111,13 @@ fn dots(is_cut: Bool) -> Str {
 }
 
 fn hit_count(count: Int) -> Text { "{count} {if count == 1 { "hit" } else { "hits" }}" }
+
+// Returns none unless the marker has a space that can't be seen.
+pub fn warning(marker: [u8]) -> Text? {
+  spaces = marker_list.unseen_spaces(marker)
+  if spaces.is_empty() { return none }
+  "the marker {quoted(marker)} {spaces.map(space => space.words).join(" and ")}"
+}
 
 pub fn describe(fault: Fault, image_size: Size) -> Text {
   match fault {

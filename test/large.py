@@ -153,6 +153,19 @@ def many_spellings():
     ]
 
 
+def many_warnings():
+    """Each of 100,000 markers gets its line, in order, and their repeats get none."""
+    markers = [b"Copyright (c) %06d " % n for n in range(100_000)]
+    with open("empty", "wb") as file:
+        file.write(header([]))
+    done = run("empty", markers + markers)
+    assert blocks(done) == [[]] * 5
+    assert done.stderr.splitlines() == [
+        f'fw-notices: warning: the marker "{marker.decode()}" ends with a space'
+        for marker in markers
+    ]
+
+
 def notices_in(body, marker):
     """Returns the notices of an image with one section, which have to take seconds at most."""
     with open("one", "wb") as file:
@@ -188,4 +201,5 @@ everything_overlaps()
 long_lists()
 every_marker_is_found()
 many_spellings()
+many_warnings()
 a_million_hits()

@@ -42,9 +42,21 @@ expect_text err 'section 0 (component 7) at 0x00000018..0x0000001f runs past'
 expect_exit 2 "$PROGRAM" missing markers
 expect_text err 'no such file or folder'
 
+# A warning comes after the whole report.
+printf ' GPL\n' > spaced
+expect_exit 0 sh -c '"$PROGRAM" fw spaced 2>&1'
+tail -n 1 out > last
+expect_text last 'fw-notices: warning: the marker " GPL" begins with a space'
+
 if [ -w /dev/full ]; then
   expect_exit 3 sh -c '"$PROGRAM" fw markers > /dev/full'
   expect_text err 'the report is incomplete'
+
+  # A lost report has no warning, and a lost warning changes no exit code.
+  expect_exit 3 sh -c '"$PROGRAM" fw spaced > /dev/full'
+  if grep warning err; then exit 1; fi
+  expect_exit 0 sh -c '"$PROGRAM" fw spaced 2> /dev/full'
+  expect_text out 'Hits: 1'
 fi
 
 expect_exit 0 "$PROGRAM" --help
