@@ -81,10 +81,48 @@ test "a component's repeats share a line, even across its sections" with scenari
   expect_report("--notices", image, "GPL\nLGPL\n", Report {
     notices: [
       `component 2  0x0000004b  1 hit  "GPL-2.0-only"`,
-      `component 10  0x00000030  2 hits  "GPL-2.0-only"`,
+      `component 10  0x00000030  2 hits  "GPL-2.0-only"  also at 0x00000059`,
       `component 10  0x0000003d  2 hits  "LGPL-2.1-only"`,
     ],
     counts: ["component 2: 1 hit", "component 10: 4 hits"],
+  })
+}
+
+test "passages that share a line each have their offset on it" with scenarios {
+  holders = ["Acme Inc.", "Bolt Ltd.", "Cord plc"]
+  body = holders.map(holder => "Copyright (c) 2020\n  {holder}\0").join("")
+  expect_report("--notices", images.with_table([(0x18, 92, 1)], body), "Copyright\n", Report {
+    notices: [
+      `component 1  0x00000018  3 hits  "Copyright (c) 2020"  also at 0x00000037, 0x00000056`,
+    ],
+    counts: ["component 1: 3 hits"],
+  })
+}
+
+test "so do fragments, and a passage of several hits has just one offset" with scenarios {
+  image = images.with_table(
+    [(0x43, 23, 4), (0x5a, 16, 9), (0x30, 19, 4)],
+    "GPL\0GPL-2 or GPL-3\0GPL\0GPL-2 or GPL-3\0GPL\0GPL\0LGPL or GPL\0",
+  )
+  expect_report("--notices", image, "GPL\n", Report {
+    notices: [
+      `component 4  0x00000034  4 hits  "GPL-2 or GPL-3"  also at 0x00000047`,
+      `component 9  0x0000005e  2 hits  "LGPL or GPL"`,
+    ],
+    fragments: [
+      `component 4  0x00000030  3 hits  "GPL"  also at 0x00000043, 0x00000056`,
+      `component 9  0x0000005a  1 hit  "GPL"`,
+    ],
+    counts: ["component 4: 7 hits", "component 9: 3 hits"],
+  })
+}
+
+test "the other offsets come after the dots" with scenarios {
+  words = "GPL{"x".repeat(200)}"
+  image = images.with_table([(0x18, 410, 1)], "{words}x\0".repeat(2))
+  expect_report("--notices", image, "GPL\n", Report {
+    notices: ["component 1  0x00000018  2 hits  \"{words}\"...  also at 0x000000e5"],
+    counts: ["component 1: 2 hits"],
   })
 }
 
