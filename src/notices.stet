@@ -38,6 +38,14 @@ pub fn Listing.of(found: [Passage], image: [u8], shortest: Int) -> Listing {
     hits_of(id, result.notices) + hits_of(id, result.fragments) == passages.hits_of(id, found)
   }
 
+  // Each passage's offset is given once on its component's lines, and no other offset is.
+  claim every id: u32 {
+    every at: Size {
+      times_given(id, at, result.notices) + times_given(id, at, result.fragments)
+        == found.count(passage => passage.section.component == id and passage.start == at)
+    }
+  }
+
   claim every id: u32 {
     result.with_only_fragments.has(id)
       == ((any passage in found { passage.section.component == id }) and every passage in found {
@@ -128,3 +136,9 @@ spec fn is_real(line: Line, found: [Passage], image: [u8]) -> Bool {
 pub spec fn hits_of(component: u32, lines: [Line]) -> Int {
   lines.sum(line => if line.excerpt.component == component { Int(line.hits) } else { 0 })
 }
+
+spec fn times_given(component: u32, at: Size, lines: [Line]) -> Int {
+  lines.sum(line => if line.excerpt.component == component { line.times_given(at) } else { 0 })
+}
+
+spec fn Line.times_given(self, at: Size) -> Int { if @offset == at { 1 } else { 0 } }

@@ -343,7 +343,9 @@ fn model_lines(seen: [Seen]) -> List<Text> {
     if alike.any(other => other.offset < one.offset) { continue }
     hits = alike.sum(other => other.hits)
     count = if hits == 1 { "1 hit" } else { "{hits} hits" }
-    lines.push("component {one.component}  0x{one.offset.hex(8)}  {count}  {one.words}")
+    others = alike.map(other => other.offset).sorted()[1..].map(offset => "0x{offset.hex(8)}")
+    also = if others.is_empty() { "" } else { "  also at {others.join(", ")}" }
+    lines.push("component {one.component}  0x{one.offset.hex(8)}  {count}  {one.words}{also}")
   }
 
   lines
