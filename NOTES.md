@@ -1,7 +1,7 @@
 # Notes
 
 ## Open questions
-- With `--ignore-case --notices`, should a passage be respelled? The ticket for `--ignore-case` says that the report spells every hit as the list does, but rule 7 says that a passage is the image's own bytes. Rule 7 is kept, since a respelled passage would quote a notice that doesn't ship. So a search for `Copyright` misses a passage that says `COPYRIGHT`, unless that search ignores case too.
+None.
 
 ## Rules that must always hold
 1. No notice is missed or made up: the hits are exactly those of scanning every byte, whichever sections were skipped.
@@ -17,6 +17,7 @@
 11. Without `--ignore-case`, a marker matches only its own bytes, and markers that differ in case are different markers.
 12. A report is never made from parts of two builds, or of two marker lists, so far as the change can be noticed.
 13. No marker is a single byte or a blank line.
+14. With `--notices`, every passage's offset is printed exactly once on its component's lines.
 
 ## Other rules
 - A section that starts inside the header or the table is rejected too.
@@ -43,5 +44,5 @@
 - A straddling or outside hit has no passage and is counted in none, though its bytes may show in another hit's.
 - A passage under 10 bytes, or under `--shortest N`, is a fragment. N is from 1 to 1000, and needs `--notices`, or the exit code is 2. If the option is repeated, only its last N is read.
 - `...` goes before or after a passage's quotes if a whole text character of the same section is next to it on that side.
-- A component's passages that print alike, dots included, share a line, with their lowest offset and the sum of their hits. Lines are in order of component id, and then of offset.
+- A component's passages that print alike, dots included, share a line, with the sum of their hits. Lines are in order of component id, and then of their lowest offset.
 - A component has only fragments if it has passages and none is a notice.

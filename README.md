@@ -48,7 +48,11 @@ Offsets count from the start of the image, and sections are numbered from 0 in t
     Components with only fragments: 1
       component 12
 
-Each line shows a passage, which is a credited hit and the unbroken text on either side of it, up to 100 bytes before and 200 after. Passages that share a byte become one, and a component's passages that print alike share a line. `...` beside a quote means that the text goes on there.
+Each line shows a passage, which is a credited hit and the unbroken text on either side of it, up to 100 bytes before and 200 after. Passages that share a byte become one. `...` beside a quote means that the text goes on there.
+
+A component's passages that print alike share a line, which has the lowest of their offsets, and ends with the others. Look at each, since the text that follows may name different holders:
+
+      component 1  0x00000018  3 hits  "Copyright (c) 2020"  also at 0x00000037, 0x00000056
 
 **A notice is cut where its line ends or its text isn't UTF-8,** and also at a NUL, at any other control character but a tab, and at its section's edge. No dots show those cuts. So a license on the next line is shown only if that line has a marker too, a Latin-1 name stops at its first accent, and a UTF-16 notice shows little more than its marker.
 
@@ -130,6 +134,7 @@ The proofs cover what the tool works out, and stop where that becomes text. So w
 - Every passage is the image's own bytes, from within one section of the component that it's listed for. It's marked as cut exactly where its section's text goes on.
 - A passage is a fragment exactly when it's under 10 bytes, or under the size that you gave. A component has only fragments exactly when it has passages and all of them are fragments.
 - Every credited hit lies in exactly one passage, and every passage has a line. A component's hits under notices and fragments add up to its count.
+- Every passage's offset is on its component's lines exactly once, on a line that has that passage's text. The lines have no other offsets.
 
 **The command**
 - It scans the whole of the image that you named, for all the markers of the list that you named. Just those hits go to the report, in the form that you asked for. It ignores case, in the list and in the scan, exactly when you ask it to.
@@ -143,7 +148,7 @@ The proofs trust Stet's libraries to read the command line and the files. They r
 ## What's only tested
 
 - **The report's text:** that each hit and count is printed under the right heading, with the right offset, marker and sections, spelled as in the list, and in order. Whole reports are compared with a simple model's, on generated images and generated marker lists, with `--ignore-case` and without.
-- **The lines of `--notices`:** that passages which print alike share one line, with their lowest offset and the sum of their hits, and the lines' order, wording and headings. Whole reports are compared with a second model's, on generated images whose markers may be only part of a character. The values that `--shortest` refuses have fixed examples.
+- **The lines of `--notices`:** that passages which print alike share one line, with their offsets lowest first and the sum of their hits, and the lines' order, wording and headings. Whole reports are compared with a second model's, on generated images whose markers may be only part of a character. The values that `--shortest` refuses have fixed examples.
 - **A rejection's text:** that a fault's line names the right entries. On generated tables, valid or not, the printed lines have to name every offending entry and say nothing false. Every other refusal's message has a fixed example.
 - **The warnings:** which markers get one, and their wording and order. All of standard error is compared with a model's, on generated lists.
 - **That a badly saved list is refused.** Generated lists whose lines all have endings, saved in UTF-8, UTF-16 or UTF-32 and joined, have to be read as they were typed or else refused.

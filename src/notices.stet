@@ -6,8 +6,9 @@ import ./text_run
 // What a line shows of a passage. It's cut on a side where its section's text goes on.
 pub data Excerpt { component: u32, is_cut_before: Bool, bytes: [u8], is_cut_after: Bool }
 
-// The passages that have this excerpt, with their lowest offset and the sum of their hits.
-pub data Line { excerpt: Excerpt, offset: Size, hits: Size }
+// The passages that have this excerpt, with their lowest offset, the others in order, and the sum
+// of their hits.
+pub data Line { excerpt: Excerpt, offset: Size, also_at: List<Size>, hits: Size }
 
 // Each list is in order of component, and lines are then in order of offset.
 pub data Listing { notices: List<Line>, fragments: List<Line>, with_only_fragments: List<u32> }
@@ -42,7 +43,7 @@ pub fn Listing.of(found: [Passage], image: [u8], shortest: Int) -> Listing {
   claim every id: u32 {
     every at: Size {
       times_given(id, at, result.notices) + times_given(id, at, result.fragments)
-        == found.count(passage => passage.section.component == id and passage.start == at)
+        == if found.any(passage => begins_at(passage, id, at)) { 1 } else { 0 }
     }
   }
 
@@ -56,8 +57,26 @@ pub fn Listing.of(found: [Passage], image: [u8], shortest: Int) -> Listing {
   var lines = gathered(found, image)
   lines.sort_by_int(line => line.excerpt.component)
 
-  notices = lines.filter(line => line.excerpt.bytes.size >= shortest)
+  // Most lines are notices, so those aren't copied.
   fragments = lines.filter(line => line.excerpt.bytes.size < shortest)
+  var notices = lines
+  notices.retain(line => line.excerpt.bytes.size >= shortest)
+
+  prove every id: u32 {
+    every at: Size {
+      times_given(id, at, notices) + times_given(id, at, fragments) == count_at(id, at, found)
+    }
+  }
+
+  prove every id: u32 {
+    every at: Size {
+      count_at(id, at, found)
+        == if found.any(passage => begins_at(passage, id, at)) { 1 } else { 0 }
+    }
+  } by {
+    begins_once(id, at, found, image)
+  }
+
   Listing { with_only_fragments: components_only_in(fragments, notices), notices, fragments }
 }
 
@@ -70,18 +89,33 @@ fn gathered(found: [Passage], image: [u8]) -> List<Line> {
 
   claim every line in result { is_real(line, found, image) }
   claim every id: u32 { hits_of(id, result) == passages.hits_of(id, found) }
+  claim every id: u32 {
+    every at: Size { times_given(id, at, result) == count_at(id, at, found) }
+  }
 
   var lines = Map<Excerpt, Line>()
   for index, passage in found {
     invariant every key, line in lines { line.excerpt == key and is_real(line, found, image) }
+    invariant every _, line in lines {
+      every i in index..found.size { line.offset < found[i].start }
+    }
+
     invariant every i in 0..index { lines.has(excerpt_of(found[i], image)) }
     invariant lines.values().sum(line => line.hits) == found[..index].sum(passage => passage.hits)
     invariant every id: u32 {
       hits_of(id, lines.values()) == passages.hits_of(id, found[..index])
     }
 
+    invariant every id: u32 {
+      every at: Size {
+        times_given(id, at, lines.values()) == count_at(id, at, found[..index])
+      }
+    }
+
     excerpt = excerpt_of(passage, image)
-    edit line = lines.get_or_insert(excerpt, Line { excerpt, offset: passage.start, hits: 0 })
+    edit line =
+      lines.get_or_insert(excerpt, Line { excerpt, offset: passage.start, also_at: [], hits: 0 })
+    if passage.start != line.offset { line.also_at.push(passage.start) }
     line.hits += passage.hits
   }
 
@@ -115,6 +149,7 @@ fn components_only_in(fragments: [Line], notices: [Line]) -> List<u32> {
 
 pub spec fn can_list(found: [Passage], image: [u8]) -> Bool {
   (every passage in found { passages.is_in_section(passage, image) })
+    and passages.are_apart(found)
     and found.sum(passage => passage.hits) <= 1 << 56
 }
 
@@ -128,17 +163,40 @@ spec fn shows(excerpt: Excerpt, passage: Passage, image: [u8]) -> Bool {
 }
 
 spec fn is_real(line: Line, found: [Passage], image: [u8]) -> Bool {
-  any passage in found {
-    passage.start == line.offset and shows(line.excerpt, passage, image)
-  }
+  is_at(line.offset, line.excerpt, found, image)
+    and every offset in line.also_at { is_at(offset, line.excerpt, found, image) }
+}
+
+spec fn is_at(offset: Size, excerpt: Excerpt, found: [Passage], image: [u8]) -> Bool {
+  any passage in found { passage.start == offset and shows(excerpt, passage, image) }
 }
 
 pub spec fn hits_of(component: u32, lines: [Line]) -> Int {
   lines.sum(line => if line.excerpt.component == component { Int(line.hits) } else { 0 })
 }
 
+spec fn begins_at(passage: Passage, component: u32, at: Size) -> Bool {
+  passage.section.component == component and passage.start == at
+}
+
+spec fn count_at(component: u32, at: Size, found: [Passage]) -> Int {
+  found.count(passage => begins_at(passage, component, at))
+}
+
+proof fn begins_once(component: u32, at: Size, found: [Passage], image: [u8]) {
+  require passages.are_apart(found),
+    every passage in found { passages.is_in_section(passage, image) }
+  claim count_at(component, at, found)
+    == if found.any(passage => begins_at(passage, component, at)) { 1 } else { 0 }
+  decreases found.size
+
+  if found.size > 0 { begins_once(component, at, found[..found.size - 1], image) }
+}
+
 spec fn times_given(component: u32, at: Size, lines: [Line]) -> Int {
   lines.sum(line => if line.excerpt.component == component { line.times_given(at) } else { 0 })
 }
 
-spec fn Line.times_given(self, at: Size) -> Int { if @offset == at { 1 } else { 0 } }
+spec fn Line.times_given(self, at: Size) -> Int {
+  (if @offset == at { 1 } else { 0 }) + @also_at.count(other => other == at)
+}

@@ -18,8 +18,9 @@ test "passages that are alike share a line, unless their components or their cut
     passage_at(12, 15),
     passage_at(16, 19),
   ]
-  expect summary(Listing.of(found, image, 1).notices)
-    == [(2, 4, 1), (7, 0, 3), (7, 12, 1), (7, 16, 1)]
+  lines = Listing.of(found, image, 1).notices
+  expect summary(lines) == [(2, 4, 1), (7, 0, 3), (7, 12, 1), (7, 16, 1)]
+  expect lines.map(line => line.also_at) == [[], [8], [], []]
 }
 
 test "an excerpt is cut only beside a whole character of its own section" {

@@ -101,9 +101,15 @@ pub fn write(
 }
 
 fn passage_line(line: Line) -> Text {
-  Line { excerpt, offset, hits } = line
+  Line { excerpt, offset, also_at, hits } = line
   words = "{dots(excerpt.is_cut_before)}{quoted(excerpt.bytes)}{dots(excerpt.is_cut_after)}"
-  "  component {excerpt.component}  {address(offset)}  {hit_count(hits)}  {words}\n"
+  others = other_offsets(also_at)
+  "  component {excerpt.component}  {address(offset)}  {hit_count(hits)}  {words}{others}\n"
+}
+
+fn other_offsets(offsets: [Size]) -> Text {
+  if offsets.is_empty() { return "" }
+  "  also at {offsets.map(offset => address(offset)).join(", ")}"
 }
 
 fn dots(is_cut: Bool) -> Str {

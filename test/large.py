@@ -186,7 +186,8 @@ def a_million_hits():
         assert notices == [f'component 7  0x00000018  {count} hits  "{line}"']
 
     notices = notices_in(b"GPL-2.0-only\n" * count, b"GPL")
-    assert notices == [f'component 7  0x00000018  {count} hits  "GPL-2.0-only"']
+    others = ", ".join(f"0x{24 + 13 * n:08x}" for n in range(1, count))
+    assert notices == [f'component 7  0x00000018  {count} hits  "GPL-2.0-only"  also at {others}']
 
     notices = notices_in(b"".join(b"GPL %07d\n" % n for n in range(count)), b"GPL")
     assert notices == [
