@@ -41,13 +41,15 @@ def outcome_of(process):
 
 
 def pause_after_reading(process, count):
-    """Pauses it once it has read `count` bytes or more, unless it ends. Returns how many."""
+    """Pauses it once it has read at least `count` bytes. Returns how many, or SIZE if it ends."""
     while True:
         os.kill(process.pid, signal.SIGSTOP)
         event = os.waitid(os.P_PID, process.pid, os.WSTOPPED | os.WEXITED | os.WNOWAIT)
+        if event.si_code != os.CLD_STOPPED:
+            return SIZE
         with open(f"/proc/{process.pid}/io") as file:
             read = int(file.readline().split()[1])
-        if read >= count or event.si_code != os.CLD_STOPPED:
+        if read >= count:
             return read
         os.kill(process.pid, signal.SIGCONT)
         time.sleep(0.0001)
