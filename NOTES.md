@@ -39,7 +39,7 @@ None.
 - A UTF-16 list is accepted, and read as its bytes, if it's a single line with no line ending, byte order mark or outer NUL.
 - In the report, the control characters of a marker or a passage, tabs included, and any bytes that aren't UTF-8 are shown as `\xNN`.
 - A passage is a credited hit's own bytes, whatever they are, and the unbroken text of its section on either side: at most 100 bytes before the hit and 200 after its end. Text is tabs, printable ASCII, and whole valid UTF-8 characters from U+00A0 up.
-- A passage never adds part of a character. So if a hit begins or ends inside one, as a Latin-1 `©` does in a UTF-8 `©`, its passage stops on that side, with no `...`.
+- A passage never adds part of a character. So if a hit begins or ends inside one, as a Latin-1 `© 2020` does in a UTF-8 `© 2020`, its passage stops on that side, with no `...`.
 - Passages that share a byte become one, however long. Those that only touch stay apart.
 - A straddling or outside hit has no passage and is counted in none, though its bytes may show in another hit's.
 - A passage under 10 bytes, or under `--shortest N`, is a fragment. N is from 1 to 1000, and needs `--notices`, or the exit code is 2. If the option is repeated, only its last N is read.

@@ -140,7 +140,7 @@ The proofs cover what the tool works out, and stop where that becomes text. So w
 - It scans the whole of the image that you named, for all the markers of the list that you named. Just those hits go to the report, in the form that you asked for. It ignores case, in the list and in the scan, exactly when you ask it to.
 - A rejected image gets exit code 1 and nothing on standard output. If its table is at fault, there's a line for each fault and for nothing else.
 - Every other image gets a report, unless the command line is bad, a file can't be read or has changed, or the list is refused. The exit code is then 0, or 3 if writing failed, unless the report's reader goes away first.
-- The list's markers are looked over for warnings exactly when a whole report has been written.
+- The list's markers are checked for warnings whenever a whole report has been written, and at no other time.
 - No input can crash the tool, short of running out of memory.
 
 The proofs trust Stet's libraries to read the command line and the files. They rely on the search library's own proof, for which it checks its tables on every run. They say nothing of time or memory.
@@ -154,4 +154,4 @@ The proofs trust Stet's libraries to read the command line and the files. They r
 - **That a badly saved list is refused.** Generated lists whose lines all have endings, saved in UTF-8, UTF-16 or UTF-32 and joined, have to be read as they were typed or else refused.
 - **That a file which changes is noticed.** The built tool is paused as it reads the image or the list, and that's overwritten by a smaller, an equal or a larger one, with its modification time kept or not. The outcome has to be one version's report, or a refusal. After a `mv` it has to be a report. On a simulated disk, a file is also overwritten before each step of reading it.
 - **Which lists are too large,** which the search library decides. The built tool has to accept a list of 0.5 MB and refuse one of 4.5 MB, both of random bytes. With `--ignore-case`, it has to refuse one of 5.5 MB.
-- **Real sizes and streams.** The built tool is run on 100,000 sections, 100,000 markers, 100,000 spellings of one marker, a million hits in one line, an image of over 4 GiB, a pipe and a full disk. Its time has to grow about as the numbers of markers, hits and sections do, with no option, with `--notices` and with `--ignore-case`.
+- **Real sizes and streams.** The built tool is run on 100,000 sections, 100,000 markers, 100,000 spellings of one marker, 100,000 warnings, a million hits in one line, an image of over 4 GiB, a pipe and a full disk. Its time has to grow about as the numbers of markers, hits and sections do, with no option, with `--notices` and with `--ignore-case`.

@@ -153,8 +153,9 @@ fn has_only_spaces(line: [u8]) -> Bool {
 
   var at: Size = 0
   while at < line.size {
+    // The bytes so far are whole spaces, so the next can't be the rest of one.
     invariant at <= line.size and every i in 0..at { is_in_space(line, i) }
-    invariant at == 0 or line[at - 1] is not 0xc2 | 0xe2 | 0x80  // It's between characters.
+    invariant at == 0 or line[at - 1] is not 0xc2 | 0xe2 | 0x80
 
     if line[at].is_space() {
       at += 1
