@@ -1,16 +1,8 @@
 // These tests run the real main with --ignore-case, on a simulated machine.
 
-import server/scenarios { CommandResult, run_command }
+import server/scenarios { run_command }
+import ./command/helpers { expect_report, with_files }
 import ./images
-import ./main as command
-
-fn with_files(image: [u8], markers: [u8], scene: fn()) {
-  scenarios.run(command.main, autostart: false, files: [("fw", image), ("markers", markers)], scene)
-}
-
-fn expect_report(command_line: Str, image: [u8], markers: [u8], stdout: Str) {
-  with_files(image, markers, () => { expect run_command(command_line) == CommandResult { stdout } })
-}
 
 fn three_spellings() -> List<u8> {
   images.with_table(
@@ -21,7 +13,7 @@ fn three_spellings() -> List<u8> {
 
 test "a marker is found in any case, and spelled as the list does" with scenarios {
   expect_report(
-    "--ignore-case fw markers",
+    "--ignore-case",
     three_spellings(),
     "Copyright\n",
     """
@@ -48,7 +40,7 @@ test "a marker is found in any case, and spelled as the list does" with scenario
 
 test "without the option, case still matters" with scenarios {
   expect_report(
-    "fw markers",
+    "",
     three_spellings(),
     "Copyright\ncopyright\n",
     """
@@ -75,7 +67,7 @@ test "without the option, case still matters" with scenarios {
 test "other spellings are repeats, and markers that overlap are each a hit" with scenarios {
   image = images.with_table([(0x24, 13, 1), (0x31, 5, 2)], "Lgpl-2.1 GPL\0GPLv3")
   expect_report(
-    "--ignore-case fw markers",
+    "--ignore-case",
     image,
     "gplV3\nLGPL\ngpl\nGPL\nGPLv3\nGpl\n",
     """
@@ -106,7 +98,7 @@ test "every byte but a letter from A to Z matches only itself" with scenarios {
     "école \{c} mit\0license `zÉCOLE [c] mit LICENSE @Z",
   )
   expect_report(
-    "--ignore-case fw markers",
+    "--ignore-case",
     image,
     "École\n[C]\nMIT License\n@z\n",
     """
@@ -137,7 +129,7 @@ test "straddling and outside hits are spelled as the list does too" with scenari
     "Code COPYRIGHT textcopyRIGHTcoPyright",
   )
   expect_report(
-    "--ignore-case fw markers",
+    "--ignore-case",
     image,
     "Copyright\n",
     """
@@ -165,7 +157,7 @@ test "it can be given with --notices and --shortest" with scenarios {
   image =
     images.with_table([(0x24, 20, 4), (0x38, 13, 5)], "Copyright 2026 Acme\0\u{1}MIT License\u{1}")
   expect_report(
-    "--ignore-case --notices --shortest 12 fw markers",
+    "--ignore-case --notices --shortest 12",
     image,
     "Copyright\nCOPYRIGHT\nMIT License\nmit license\n",
     """
@@ -195,7 +187,7 @@ test "it can be given with --notices and --shortest" with scenarios {
 test "a passage keeps the image's own case, and only a listed hit is respelled" with scenarios {
   image = images.with_table([(0x18, 34, 4)], "COPYRIGHT Acme\0copyright Acme\0COPYRIGHT cOPYRIGHT")
   expect_report(
-    "--ignore-case --notices fw markers",
+    "--ignore-case --notices",
     image,
     "Copyright\n",
     """

@@ -1,15 +1,11 @@
 // These tests run the real main on a simulated machine.
 
 import server/scenarios { CommandResult, run_command, start_command }
+import ./command/helpers { block, hit_count, list_refusal, refusal, with_files }
 import ./images
+import ./marker_list { BadList }
 
 const sample_markers = "Copyright\nGPL\nMIT License\n"
-
-const outer_nul_message =
-  "a marker begins or ends with a NUL, so save it as UTF-8, or leave that NUL off"
-
-const single_byte_message =
-  "a marker is a single byte, so save it as UTF-8, or make that marker longer"
 
 // The table ends at 0x3c. Section 3 is erased flash, and the last four bytes are padding.
 fn sample_image() -> List<u8> {
@@ -20,14 +16,6 @@ fn sample_image() -> List<u8> {
     [0xff, 0xff, 0xff, 0xff],
     " GPL",
   ]))
-}
-
-fn with_files(image: [u8], markers: [u8], scene: fn()) {
-  scenarios.run(main, autostart: false, files: [("fw", image), ("markers", markers)], scene)
-}
-
-fn refusal(exit_code: u8, lines: [Str]) -> CommandResult {
-  CommandResult { exit_code, stderr: lines.map(line => "fw-notices: {line}\n").join("") }
 }
 
 test "a report with every part" with scenarios {
@@ -96,21 +84,15 @@ test "an unknown version is named, even if the table doesn't fit this one" with 
 }
 
 test "a list whose markers couldn't match says how to mend it" with scenarios {
-  (list, message) = each(
-    (concat([[0xff, 0xfe], "G", [0]]), "it's in UTF-16, so save it as UTF-8"),
-    (concat(["GPL\rMIT"]), "a marker has a CR in it, so save it with LF or CR LF line endings"),
-    (
-      concat(["GPL\n", [0xef, 0xbb, 0xbf], "MIT"]),
-      "a marker has a byte order mark in it, as happens when files are joined",
-    ),
-    (
-      concat(["GPL\r\n", [0x1a]]),
-      "a marker has a Ctrl-Z in it, as happens when files are joined without copy /b",
-    ),
-    (concat(["G\0P\0L\0\n\0"]), outer_nul_message),
+  (list, reason) = each(
+    (concat([[0xff, 0xfe], "G", [0]]), BadList.utf16),
+    (concat(["GPL\rMIT"]), BadList.stray_cr),
+    (concat(["GPL\n", [0xef, 0xbb, 0xbf], "MIT"]), BadList.stray_mark),
+    (concat(["GPL\r\n", [0x1a]]), BadList.stray_ctrl_z),
+    (concat(["G\0P\0L\0\n\0"]), BadList.outer_nul),
   )
   with_files(sample_image(), list, () => {
-    expect run_command("fw markers") == refusal(2, ["can't use markers: {message}"])
+    expect run_command("fw markers") == list_refusal(reason)
   })
 }
 
@@ -238,14 +220,6 @@ fn model(parts: [Part], markers: [Marker], ignore_case: Bool = false) -> (List<u
   (image, blocks.join("\n"))
 }
 
-fn hit_count(count: Int) -> Text {
-  if count == 1 { "1 hit" } else { "{count} hits" }
-}
-
-fn block(heading: Str, lines: [Text]) -> Text {
-  "{heading}: {lines.size}\n" + lines.map(line => "  {line}\n").join("")
-}
-
 test "the whole report matches a simple model" (parts: List<Part>) with scenarios {
   (image, stdout) = model(parts, [[:a, :b, :a], [:a, :b], [:b, :a], [:b, :dot]])
   with_files(image, "aba\nab\nba\nb.", () => {
@@ -317,11 +291,11 @@ fn expect_right_report(parts: [Part], file: ListFile, ignore_case: Bool) {
   with_files(image, list, () => {
     outcome = run_command(if ignore_case { "--ignore-case fw markers" } else { "fw markers" })
     if markers.is_empty() {
-      expect outcome == refusal(2, ["can't use markers: it has no markers"])
+      expect outcome == list_refusal(:no_markers)
     } else if markers.any(marker => has_outer_nul(marker)) {
-      expect outcome == refusal(2, ["can't use markers: {outer_nul_message}"])
+      expect outcome == list_refusal(:outer_nul)
     } else if markers.any(marker => is_single_byte(marker)) {
-      expect outcome == refusal(2, ["can't use markers: {single_byte_message}"])
+      expect outcome == list_refusal(:single_byte)
     } else {
       expect outcome == CommandResult { stdout, stderr: model_warnings(markers) }
     }

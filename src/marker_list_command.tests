@@ -2,20 +2,8 @@
 // machine.
 
 import server/scenarios { CommandResult, run_command }
+import ./command/helpers { expect_outcome, expect_report, list_refusal, with_files }
 import ./images
-import ./main as command
-
-fn with_files(image: [u8], markers: [u8], scene: fn()) {
-  scenarios.run(command.main, autostart: false, files: [("fw", image), ("markers", markers)], scene)
-}
-
-fn expect_outcome(options: Str, image: [u8], markers: [u8], outcome: CommandResult) {
-  with_files(image, markers, () => { expect run_command("{options} fw markers".trim()) == outcome })
-}
-
-fn refusal(reason: Str) -> CommandResult {
-  CommandResult { exit_code: 2, stderr: "fw-notices: can't use markers: {reason}\n" }
-}
 
 // An image of components 1 and 2. The first starts at 0x24.
 fn two_components(first: [u8], second: [u8]) -> List<u8> {
@@ -32,7 +20,7 @@ test "a list that has a marker of one byte is refused" with scenarios {
       concat(["Copyright\r\n#\r\nMIT License\r\n"]),
       concat(["Copyright\r\n", [0xa9], "\r\n"]),
     ),
-    refusal("a marker is a single byte, so save it as UTF-8, or make that marker longer"),
+    list_refusal(:single_byte),
   )
 }
 
@@ -54,12 +42,12 @@ test "a line of no-break or zero-width spaces is blank" with scenarios {
       component 2
 
     """
-  expect_outcome("", image, "\u{a0}\n©\n \u{200b}\u{a0}\t\r\n\u{200b}", CommandResult { stdout })
+  expect_report("", image, "\u{a0}\n©\n \u{200b}\u{a0}\t\r\n\u{200b}", stdout)
 }
 
 test "a list of only such lines has no markers" with scenarios {
   image = two_components("Copyright Acme\0", "Main #2\0")
-  expect_outcome("", image, "\u{a0}\n\u{200b}\n", refusal("it has no markers"))
+  expect_outcome("", image, "\u{a0}\n\u{200b}\n", list_refusal(:no_markers))
 }
 
 // The report when only component 2 has a hit, at 0x30.

@@ -1,19 +1,11 @@
 // These tests run the real main with --notices, on a simulated machine.
 
 import server/scenarios { CommandResult, run_command }
+import ./command/helpers { block, expect_report, hit_count, with_files }
 import ./images
-import ./main as command
-
-fn with_files(image: [u8], markers: [u8], scene: fn()) {
-  scenarios.run(command.main, autostart: false, files: [("fw", image), ("markers", markers)], scene)
-}
-
-fn block(heading: Str, lines: [Text]) -> Text {
-  "{heading}: {lines.size}\n" + lines.map(line => "  {line}\n").join("")
-}
 
 // The lines of each block.
-data Report {
+data Blocks {
   notices: List<Text> = [],
   fragments: List<Text> = [],
   straddling: List<Text> = [],
@@ -23,19 +15,17 @@ data Report {
   only_fragments: List<Text> = [],
 }
 
-fn expect_report(options: Str, image: [u8], markers: [u8], report: Report) {
+fn expect_blocks(options: Str, image: [u8], markers: [u8], lines: Blocks) {
   blocks = [
-    block("Notices", report.notices),
-    block("Fragments, too short to trust", report.fragments),
-    block("Straddling a section boundary, counted for no component", report.straddling),
-    block("Outside every section, counted for no component", report.outside),
-    block("Components", report.counts),
-    block("Components with no notice", report.no_notice),
-    block("Components with only fragments", report.only_fragments),
+    block("Notices", lines.notices),
+    block("Fragments, too short to trust", lines.fragments),
+    block("Straddling a section boundary, counted for no component", lines.straddling),
+    block("Outside every section, counted for no component", lines.outside),
+    block("Components", lines.counts),
+    block("Components with no notice", lines.no_notice),
+    block("Components with only fragments", lines.only_fragments),
   ]
-  with_files(image, markers, () => {
-    expect run_command("{options} fw markers") == CommandResult { stdout: blocks.join("\n") }
-  })
+  expect_report(options, image, markers, blocks.join("\n"))
 }
 
 test "notices are shown in their own words" with scenarios {
@@ -68,9 +58,7 @@ test "notices are shown in their own words" with scenarios {
     Components with only fragments: 0
 
     """
-  with_files(image, "Copyright\nGPL\nMIT License\n", () => {
-    expect run_command("--notices fw markers") == CommandResult { stdout }
-  })
+  expect_report("--notices", image, "Copyright\nGPL\nMIT License\n", stdout)
 }
 
 test "a component's repeats share a line, even across its sections" with scenarios {
@@ -78,7 +66,7 @@ test "a component's repeats share a line, even across its sections" with scenari
     [(0x58, 15, 10), (0x4b, 13, 2), (0x30, 27, 10)],
     "GPL-2.0-only\0LGPL-2.1-only\nGPL-2.0-only\0\0GPL-2.0-only\r\n",
   )
-  expect_report("--notices", image, "GPL\nLGPL\n", Report {
+  expect_blocks("--notices", image, "GPL\nLGPL\n", Blocks {
     notices: [
       `component 2  0x0000004b  1 hit  "GPL-2.0-only"`,
       `component 10  0x00000030  2 hits  "GPL-2.0-only"  also at 0x00000059`,
@@ -91,7 +79,7 @@ test "a component's repeats share a line, even across its sections" with scenari
 test "passages that share a line each have their offset on it" with scenarios {
   holders = ["Acme Inc.", "Bolt Ltd.", "Cord plc"]
   body = holders.map(holder => "Copyright (c) 2020\n  {holder}\0").join("")
-  expect_report("--notices", images.with_table([(0x18, 92, 1)], body), "Copyright\n", Report {
+  expect_blocks("--notices", images.with_table([(0x18, 92, 1)], body), "Copyright\n", Blocks {
     notices: [
       `component 1  0x00000018  3 hits  "Copyright (c) 2020"  also at 0x00000037, 0x00000056`,
     ],
@@ -104,7 +92,7 @@ test "so do fragments, and a passage of several hits has just one offset" with s
     [(0x43, 23, 4), (0x5a, 16, 9), (0x30, 19, 4)],
     "GPL\0GPL-2 or GPL-3\0GPL\0GPL-2 or GPL-3\0GPL\0GPL\0LGPL or GPL\0",
   )
-  expect_report("--notices", image, "GPL\n", Report {
+  expect_blocks("--notices", image, "GPL\n", Blocks {
     notices: [
       `component 4  0x00000034  4 hits  "GPL-2 or GPL-3"  also at 0x00000047`,
       `component 9  0x0000005e  2 hits  "LGPL or GPL"`,
@@ -120,7 +108,7 @@ test "so do fragments, and a passage of several hits has just one offset" with s
 test "the other offsets come after the dots" with scenarios {
   words = "GPL{"x".repeat(200)}"
   image = images.with_table([(0x18, 410, 1)], "{words}x\0".repeat(2))
-  expect_report("--notices", image, "GPL\n", Report {
+  expect_blocks("--notices", image, "GPL\n", Blocks {
     notices: ["component 1  0x00000018  2 hits  \"{words}\"...  also at 0x000000e5"],
     counts: ["component 1: 2 hits"],
   })
@@ -134,7 +122,7 @@ fn short_passages() -> List<u8> {
 }
 
 test "a passage of under 10 bytes is a fragment" with scenarios {
-  expect_report("--notices", short_passages(), "©\nGPL\n", Report {
+  expect_blocks("--notices", short_passages(), "©\nGPL\n", Blocks {
     notices: [`component 2  0x00000040  1 hit  "© Zoë Li"`],
     fragments: [
       `component 1  0x00000031  1 hit  "k©7"`,
@@ -148,7 +136,7 @@ test "a passage of under 10 bytes is a fragment" with scenarios {
 }
 
 test "--shortest replaces the 10" with scenarios {
-  expect_report("--notices --shortest 9", short_passages(), "©\nGPL\n", Report {
+  expect_blocks("--notices --shortest 9", short_passages(), "©\nGPL\n", Blocks {
     notices: [
       `component 1  0x00000036  1 hit  "GPL 3 or+"`,
       `component 2  0x00000040  1 hit  "© Zoë Li"`,
@@ -180,7 +168,7 @@ test "a passage is quoted as markers are, and stops at its section's edge" with 
     [(0x30, 15, 5), (0x3f, 12, 5), (0x53, 16, 6)],
     "by\t\"Ann\" GPL GPL and GPL v3 or GPL \u{85}see G\0P\0L v2\\x",
   )
-  expect_report("--notices", image, "GPL\nG\0P\0L\n", Report {
+  expect_blocks("--notices", image, "GPL\nG\0P\0L\n", Blocks {
     notices: [
       `component 5  0x00000030  1 hit  "by\x09\"Ann\" GPL GP"`,
       `component 5  0x0000003f  1 hit  "L and GPL v3"`,
@@ -196,7 +184,7 @@ test "dots show where the text goes on" with scenarios {
   first = "{"a".repeat(99)}GPL{"b".repeat(200)}"
   second = "{"d".repeat(100)}GPL{"e".repeat(199)}"
   image = images.with_table([(0x24, 320, 1), (0x164, 304, 2)], "é{first}{"c".repeat(16)}{second}é")
-  expect_report("--notices", image, "GPL\n", Report {
+  expect_blocks("--notices", image, "GPL\n", Blocks {
     notices: [
       "component 1  0x00000026  1 hit  ...\"{first}\"...",
       "component 2  0x00000164  1 hit  \"{second}\"...",
@@ -209,7 +197,7 @@ test "passages that share a byte are one line, and those that touch are two" wit
   sharing = "GPL{"x".repeat(299)}GPL"
   touching = "GPL{"y".repeat(300)}GPL"
   image = images.with_table([(0x24, 320, 1), (0x164, 306, 2)], sharing + "\0".repeat(15) + touching)
-  expect_report("--notices", image, "GPL\n", Report {
+  expect_blocks("--notices", image, "GPL\n", Blocks {
     notices: [
       "component 1  0x00000024  2 hits  \"{sharing}\"",
       "component 2  0x00000164  1 hit  \"GPL{"y".repeat(200)}\"...",
@@ -341,8 +329,7 @@ fn model_lines(seen: [Seen]) -> List<Text> {
   for one in seen.sorted_by(one => (one.component, one.offset)) {
     alike = seen.filter(other => other.component == one.component and other.words == one.words)
     if alike.any(other => other.offset < one.offset) { continue }
-    hits = alike.sum(other => other.hits)
-    count = if hits == 1 { "1 hit" } else { "{hits} hits" }
+    count = hit_count(alike.sum(other => other.hits))
     others = alike.map(other => other.offset).sorted()[1..].map(offset => "0x{offset.hex(8)}")
     also = if others.is_empty() { "" } else { "  also at {others.join(", ")}" }
     lines.push("component {one.component}  0x{one.offset.hex(8)}  {count}  {one.words}{also}")
