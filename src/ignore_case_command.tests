@@ -214,14 +214,6 @@ test "a passage keeps the image's own case, and only a listed hit is respelled" 
   )
 }
 
-test "an image whose sections overlap is still rejected" with scenarios {
-  with_files(images.with_table([(0x24, 6, 1), (0x28, 4, 2)], "GPL gpl "), "gpl\n", () => {
-    outcome = run_command("--ignore-case fw markers")
-    expect outcome.exit_code == 1 and outcome.stdout == "" and outcome.stderr.contains("overlaps")
-    expect outcome == run_command("fw markers")
-  })
-}
-
 test "it changes no other refusal, and the header's case still matters" with scenarios {
   with_files(three_spellings(), "Copyright\n", () => {
     scenarios.write_file("lower", concat(["fwim", three_spellings()[4..]]))

@@ -1,8 +1,22 @@
 // The tests in this folder run the real main on a simulated machine. This file has what they share.
 
 import server/scenarios { CommandResult, run_command }
+import ../images
 import ../main as command
 import ../marker_list { BadList }
+
+pub const sample_markers = "Copyright\nGPL\nMIT License\n"
+
+// The table ends at 0x3c. Section 3 is erased flash, and the last four bytes are padding.
+pub fn sample_image() -> List<u8> {
+  images.with_table([(0x3c, 20, 7), (0x50, 10, 3), (0x5a, 11, 12), (0x65, 4, 9)], concat([
+    "Copyright A, GPL Cop",
+    "yright B  ",
+    "MIT License",
+    [0xff, 0xff, 0xff, 0xff],
+    " GPL",
+  ]))
+}
 
 // Plays the scene on a machine that has the image as `fw` and the list as `markers`.
 pub fn with_files(image: [u8], markers: [u8], scene: fn()) {
