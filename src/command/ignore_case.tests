@@ -1,8 +1,9 @@
-// These tests run the real main with --ignore-case, on a simulated machine.
+// What --ignore-case matches, and how the report spells it.
 
 import server/scenarios { run_command }
-import ./command/helpers { expect_report, with_files }
-import ./images
+import ../images
+import ./helpers { expect_report, with_files }
+import ./report_model { Part, model }
 
 fn three_spellings() -> List<u8> {
   images.with_table(
@@ -221,5 +222,37 @@ test "it changes no other refusal, and the header's case still matters" with sce
     (files, exit_code) = each(("lower markers", 1), ("fw stray", 2), ("x markers", 2))
     plain = run_command(files)
     expect plain.exit_code == exit_code and run_command("--ignore-case {files}") == plain
+  })
+}
+
+// A letter of the list as it was first typed, and whether it's then retyped in the other case.
+data Typed { is_a: Bool, is_capital: Bool, is_retyped: Bool }
+type TypedLine = List<Typed> where 2 <= it.size <= 3
+
+fn typed_list(lines: [TypedLine], is_after: Bool) -> Text {
+  var list = ""
+  for line in lines {
+    for letter in line {
+      cases = if letter.is_a { "aA" } else { "bB" }
+      list.push(cases[if letter.is_capital == (is_after and letter.is_retyped) { 0 } else { 1 }])
+    }
+
+    list.add("\n")
+  }
+
+  list
+}
+
+test "with --ignore-case, retyping the list changes only the report's spelling" (
+  parts: List<Part>,
+  lines: List<TypedLine>,
+) with scenarios {
+  (image, _) = model(parts, [])
+  with_files(image, typed_list(lines, is_after: false), () => {
+    first = run_command("--ignore-case fw markers")
+    scenarios.write_file("markers", typed_list(lines, is_after: true))
+    second = run_command("--ignore-case fw markers")
+    expect first.exit_code == second.exit_code and (first.exit_code == 0) == not lines.is_empty()
+    expect first.stdout.lower_ascii() == second.stdout.lower_ascii()
   })
 }
