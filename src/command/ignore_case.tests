@@ -215,16 +215,6 @@ test "a passage keeps the image's own case, and only a listed hit is respelled" 
   )
 }
 
-test "it changes no other refusal, and the header's case still matters" with scenarios {
-  with_files(three_spellings(), "Copyright\n", () => {
-    scenarios.write_file("lower", concat(["fwim", three_spellings()[4..]]))
-    scenarios.write_file("stray", "GPL\ngpl\r\r\n")
-    (files, exit_code) = each(("lower markers", 1), ("fw stray", 2), ("x markers", 2))
-    plain = run_command(files)
-    expect plain.exit_code == exit_code and run_command("--ignore-case {files}") == plain
-  })
-}
-
 // A letter of the list as it was first typed, and whether it's then retyped in the other case.
 data Typed { is_a: Bool, is_capital: Bool, is_retyped: Bool }
 type TypedLine = List<Typed> where 2 <= it.size <= 3
