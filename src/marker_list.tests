@@ -67,6 +67,27 @@ test "any other reason for refusing a list comes first, even from a later line" 
   expect read_each(each("M\nGPL\n\u{1a}", "\u{1a}")) fails :stray_ctrl_z
 }
 
+test "a NUL at a line's end comes before a stray character, even one on an earlier line" {
+  expect read_each("MIT{each("\r", "\u{feff}", "\u{1a}")}BSD\nGPL\0") fails :outer_nul
+}
+
+test "of two lines that have a stray character, the first decides, and a blank one never does" {
+  strays: List<(Str, BadList)> = [
+    ("\r", :stray_cr),
+    ("\u{feff}", :stray_mark),
+    ("\u{1a}", :stray_ctrl_z),
+  ]
+  (first, reason) = each(strays)
+  (second, _) = each(strays)
+  expect read_each("GPL\n \r \ngpl\nGPL{first}2\nGPL{second}2") fails BadList(found)
+    and found == reason
+}
+
+test "within a line, a CR comes first and a Ctrl-Z last, wherever they are" {
+  expect read_each(each("a\u{1a}\u{feff}\rb", "a\r\u{feff}\u{1a}b")) fails :stray_cr
+  expect read_each(each("a\u{1a}\u{feff}b", "a\u{feff}\u{1a}b")) fails :stray_mark
+}
+
 test "a list that could find nothing is refused" {
   expect read_each(each("", "\n \n")) fails :no_markers
   expect read_each([0xff, 0xfe, 'G', 0]) fails :utf16

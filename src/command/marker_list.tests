@@ -47,6 +47,37 @@ test "a list that has a marker of one byte is refused" with scenarios {
   )
 }
 
+test "of a list's several faults just one is given, and before any of the image's" with scenarios {
+  var unknown_version = images.with_table([], "")
+  unknown_version.store_le32(4, 2)
+  expect_outcome("", unknown_version, "M\nGPL\u{1a}\nMIT\rBSD\n", list_refusal(:stray_ctrl_z))
+
+  image = images.with_table([(0x18, 3, 1)], "GPL")
+  expect_outcome("", image, "MIT\rBSD\nGPL\0\n", list_refusal(:outer_nul))
+}
+
+test "a list may be saved on Windows, and has no comments" with scenarios {
+  stdout = """
+    Hits: 3
+      0x00000024  "#1"  section 0 (component 1)
+      0x00000027  "--"  section 0 (component 1)
+      0x00000028  "--"  section 0 (component 1)
+
+    Straddling a section boundary, counted for no component: 0
+
+    Outside every section, counted for no component: 0
+
+    Components: 2
+      component 1: 3 hits
+      component 2: 0 hits
+
+    Components with no notice: 1
+      component 2
+
+    """
+  expect_report("", two_components("#1 ---", "plain"), "\u{feff}#1\r\n\r\n--\r\n#1\r\n", stdout)
+}
+
 test "a line of no-break or zero-width spaces is blank" with scenarios {
   image = two_components("© Acme\0", "10\u{a0}kB \u{200b}\u{a0}\t\0")
   stdout = """

@@ -164,6 +164,22 @@ test "--shortest needs --notices, and a whole number from 1 to 1000" with scenar
   })
 }
 
+test "the last --shortest counts, and a marker is found in other words but not across lines"
+    with scenarios {
+  image = images.with_table(
+    [(0x30, 14, 1), (0x3e, 16, 2), (0x4e, 26, 3)],
+    "LoggingPlugin\0the MIT\nLicense\0Please submit license key\0",
+  )
+  options = "--ignore-case --notices --shortest 3 --shortest 14"
+  expect_blocks(options, image, "GPL\nMIT License\n", Blocks {
+    notices: [`component 3  0x0000004e  1 hit  "Please submit license key"`],
+    fragments: [`component 1  0x00000030  1 hit  "LoggingPlugin"`],
+    counts: ["component 1: 1 hit", "component 2: 0 hits", "component 3: 1 hit"],
+    no_notice: ["component 2"],
+    only_fragments: ["component 1"],
+  })
+}
+
 test "a passage is quoted as markers are, and stops at its section's edge" with scenarios {
   image = images.with_table(
     [(0x30, 15, 5), (0x3f, 12, 5), (0x53, 16, 6)],

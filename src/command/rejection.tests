@@ -2,7 +2,7 @@
 
 import server/scenarios { run_command }
 import ../images
-import ./helpers { refusal, sample_image, sample_markers, with_files }
+import ./helpers { expect_outcome, refusal, sample_image, sample_markers, with_files }
 
 test "a bad table gets no report, and its entries are named" with scenarios {
   image = images.with_table([(0x3c, 8, 1), (0x40, 2, 2), (0x44, 9, 3), (8, 4, 4)], "Copyright GPL")
@@ -13,6 +13,19 @@ test "a bad table gets no report, and its entries are named" with scenarios {
       "image rejected: section 0 (component 1) at 0x0000003c..0x00000044 overlaps section 1 (component 2) at 0x00000040..0x00000042",
     ])
   })
+}
+
+test "a section that's one byte past the end is rejected" with scenarios {
+  image = images.with_table([(0x24, 4, 1), (0x28, 5, 2)], "GPL GPL ")
+  expect_outcome("", image, "GPL\n", refusal(1, [
+    "image rejected: section 1 (component 2) at 0x00000028..0x0000002d runs past the image's end at 0x0000002c",
+  ]))
+}
+
+test "so is one that has the table's last byte" with scenarios {
+  expect_outcome("--notices", images.with_table([(0x17, 4, 1)], "GPL "), "GPL\n", refusal(1, [
+    "image rejected: section 0 (component 1) at 0x00000017..0x0000001b overlaps the header or the section table",
+  ]))
 }
 
 test "a bad header gets no report, and says what's wrong with it" with scenarios {

@@ -1,6 +1,7 @@
 // The report without --notices: its hits, where each is credited, and its counts.
 
 import server/scenarios
+import ../images
 import ./helpers { expect_report, sample_image, sample_markers }
 import ./report_model { Marker, Part, model }
 
@@ -29,6 +30,53 @@ test "a report with every part" with scenarios {
 
     """
   expect_report("", sample_image(), sample_markers, stdout)
+}
+
+test "with no sections, every hit is outside, even one in the header" with scenarios {
+  stdout = """
+    Hits: 0
+
+    Straddling a section boundary, counted for no component: 0
+
+    Outside every section, counted for no component: 2
+      0x00000000  "FWIM"
+      0x0000000c  "GPL"
+
+    Components: 0
+
+    Components with no notice: 0
+
+    """
+  expect_report("", images.with_table([], "GPL"), "GPL\nFWIM\n", stdout)
+}
+
+test "a hit can straddle one component's sections, and an empty section is no boundary"
+    with scenarios {
+  image = images.with_table(
+    [(0x45, 12, 5), (0x3e, 0, 8), (0x3c, 9, 5), (0x53, 0, 2)],
+    "GPL, Copyright Bo, GPL ",
+  )
+  stdout = """
+    Hits: 1
+      0x0000003c  "GPL"  section 2 (component 5)
+
+    Straddling a section boundary, counted for no component: 2
+      0x00000041  "Copyright"  section 2 (component 5), section 0 (component 5)
+      0x0000004f  "GPL"  section 0 (component 5)
+
+    Outside every section, counted for no component: 0
+
+    Components: 3
+      component 2: 0 hits
+      component 5: 1 hit
+      component 8: 0 hits
+
+    Components with no notice: 2
+      component 2
+      component 8
+
+    """
+  expect_report("", image, "Copyright\nGPL\n", stdout)
 }
 
 test "the whole report matches a simple model" (parts: List<Part>) with scenarios {
