@@ -6,11 +6,12 @@ A simulated disk can read a whole file in one step, so this takes a real one, an
 import itertools
 import os
 import signal
-import struct
 import subprocess
 import time
 
-COMMAND = [os.environ["PROGRAM"], "fw", "markers"]
+from helpers import PROGRAM, image_of, write
+
+COMMAND = [PROGRAM, "fw", "markers"]
 SIZE = 32 << 20
 
 
@@ -18,17 +19,12 @@ def build(with_notice, size):
     """Returns an image of two components, of which only one has a notice."""
     half = size // 2
     sections = [(b"Copyright" if n == with_notice else b"").ljust(half, b"\0") for n in (1, 2)]
-    return b"FWIM" + struct.pack("<8I", 1, 2, 36, half, 1, 36 + half, half, 2) + b"".join(sections)
+    return image_of(sections, first_component=1)
 
 
 def marker_list(number, size):
     """Returns a list of two markers, with a long blank line between them."""
     return b"first %d\n%s\nlast %d\n" % (number, b" " * size, number)
-
-
-def write(name, contents):
-    with open(name, "wb") as file:
-        file.write(contents)
 
 
 def start():
@@ -102,8 +98,7 @@ def set_up(name):
         write("markers", b"Copyright\n")
         version = build
     else:
-        body = b"first 1, last 1, first 2, last 2"
-        write("fw", b"FWIM" + struct.pack("<5I", 1, 1, 24, len(body), 7) + body)
+        write("fw", image_of([b"first 1, last 1, first 2, last 2"], first_component=7))
         version = marker_list
     write(name, version(1, SIZE))
     return version

@@ -5,11 +5,9 @@ Each shape makes some parts of the input grow together, so that a cost of one ti
 It returns the sections' bytes, the markers, and the number of hits that the report has to list.
 It's timed with no option, with --notices and with --ignore-case.
 """
-import os
 import re
-import resource
-import struct
-import subprocess
+
+from helpers import image_of, run
 
 GROWTH = 16
 
@@ -62,27 +60,12 @@ def passages_that_are_joined_late(n):
     return [("😀" * 7 + "GPL").encode() * n], [b"\x9f\x98", b"GPL"], 8 * n
 
 
-def cpu_seconds():
-    usage = resource.getrusage(resource.RUSAGE_CHILDREN)
-    return usage.ru_utime + usage.ru_stime
-
-
 def seconds_for(options, sections, markers, hit_count):
-    with open("image", "wb") as file:
-        file.write(b"FWIM" + struct.pack("<II", 1, len(sections)))
-        offset = 12 + 12 * len(sections)
-        for component, section in enumerate(sections):
-            file.write(struct.pack("<III", offset, len(section), component))
-            offset += len(section)
-        file.writelines(sections)
-    with open("markers", "wb") as file:
-        file.write(b"\n".join(markers))
-
-    before = cpu_seconds()
-    report = subprocess.check_output([os.environ["PROGRAM"], *options, "image", "markers"])
-    in_passages = sum(map(int, re.findall(rb"  (\d+) hits?  ", report)))
-    assert report.count(b"\n  0x") + in_passages == hit_count
-    return cpu_seconds() - before
+    done = run(image_of(sections, first_component=0), markers, *options)
+    assert done.exit_code == 0, done.stderr
+    in_passages = sum(map(int, re.findall(r"  (\d+) hits?  ", done.stdout)))
+    assert done.stdout.count("\n  0x") + in_passages == hit_count
+    return done.seconds
 
 
 too_slow = []

@@ -1,30 +1,19 @@
 #!/usr/bin/env python3
 """Runs the built program, $PROGRAM, on large images. It runs in an empty folder."""
-import os
 import random
-import resource
-import struct
-import subprocess
 from collections import Counter
 
-
-def header(entries):
-    table = b"".join(struct.pack("<III", *entry) for entry in entries)
-    return b"FWIM" + struct.pack("<II", 1, len(entries)) + table
+from helpers import header, image_of, run, run_on_file
 
 
-def run(image, markers, *options):
-    with open("markers", "wb") as file:
-        file.write(b"\n".join(markers))
-    command = [os.environ["PROGRAM"], *options, image, "markers"]
-    done = subprocess.run(command, capture_output=True, encoding="utf-8")
-    os.remove(image)
-    return done
+def with_one_section(body):
+    """Returns an image whose only section is component 7's, and starts at 0x18."""
+    return image_of([body], first_component=7)
 
 
 def blocks(done):
     """Returns the lines under each of the report's headings."""
-    assert done.returncode == 0, done.stderr
+    assert done.exit_code == 0, done.stderr
     return [[line.strip() for line in block.splitlines()[1:]] for block in done.stdout.split("\n\n")]
 
 
@@ -56,10 +45,8 @@ def many_sections_and_markers(ignore_case):
             inside.append(line)
             counts[entries[n][2]] += 1
 
-    with open("many", "wb") as file:
-        file.write(image)
     options = ["--ignore-case"] if ignore_case else []
-    assert blocks(run("many", markers, *options)) == [
+    assert blocks(run(image, markers, *options)) == [
         inside,
         straddling,
         [],
@@ -75,7 +62,7 @@ def with_largest_offset(*options):
         file.write(header([(36, last - 36, 1), (last, 7, last)]))
         file.seek(last)
         file.write(b"the GPL")
-    return blocks(run("sparse", [b"GPL"], *options))
+    return blocks(run_on_file("sparse", [b"GPL"], *options))
 
 
 def largest_offset():
@@ -90,10 +77,8 @@ def largest_offset():
 def everything_overlaps():
     """Five billion pairs overlap, and each entry is named without listing them all."""
     count = 100_000
-    with open("overlapping", "wb") as file:
-        file.write(header([(12 + 12 * count, 1, n) for n in range(count)]) + b"x")
-    done = run("overlapping", [b"GPL"])
-    assert (done.returncode, done.stdout) == (1, "")
+    done = run(header([(12 + 12 * count, 1, n) for n in range(count)]) + b"x", [b"GPL"])
+    assert (done.exit_code, done.stdout) == (1, "")
     lines = done.stderr.splitlines()
     assert len(lines) == count - 1
     assert all(f"overlaps section {n} " in line for n, line in enumerate(lines, 1))
@@ -105,9 +90,7 @@ def with_markers_of_any_bytes(count, *options):
     # With these bytes left out, no marker has a byte order mark, a Ctrl-Z or an outer NUL.
     alphabet = [byte for byte in range(256) if byte not in b"\r\n\xef\xfe\x1a\0"]
     markers = [bytes(rng.choices(alphabet, k=100)) for _ in range(count - 1)] + [b"G" * 100]
-    with open("small", "wb") as file:
-        file.write(header([(24, 100, 7)]) + markers[-1])
-    return run("small", markers, *options)
+    return run(with_one_section(markers[-1]), markers, *options)
 
 
 def long_lists():
@@ -117,37 +100,30 @@ def long_lists():
 
     done = with_markers_of_any_bytes(45_000)
     refusal = "fw-notices: can't use markers: it's too large\n"
-    assert (done.returncode, done.stdout, done.stderr) == (2, "", refusal), done
+    assert (done.exit_code, done.stdout, done.stderr) == (2, "", refusal), done
 
     # A letter's two cases share their part of the tables, so it takes a longer list.
     done = with_markers_of_any_bytes(55_000, "--ignore-case")
-    assert (done.returncode, done.stdout, done.stderr) == (2, "", refusal), done
+    assert (done.exit_code, done.stdout, done.stderr) == (2, "", refusal), done
 
 
 def every_marker_is_found():
     """A list of 100,000 known notices, all of them in the image, takes well under a second."""
     markers = [b"Copyright (c) %06d" % n for n in range(100_000)]
-    body = b"\0".join(markers)
-    with open("notices", "wb") as file:
-        file.write(header([(24, len(body), 7)]) + body)
-    before = resource.getrusage(resource.RUSAGE_CHILDREN).ru_utime
-    inside = blocks(run("notices", markers))[0]
-    seconds = resource.getrusage(resource.RUSAGE_CHILDREN).ru_utime - before
-    assert inside == [
+    done = run(with_one_section(b"\0".join(markers)), markers)
+    assert blocks(done)[0] == [
         f'0x{24 + 21 * n:08x}  "{marker.decode()}"  section 0 (component 7)'
         for n, marker in enumerate(markers)
     ]
-    assert seconds < 3, f"it took {seconds:.1f} s"
+    assert done.seconds < 3, f"it took {done.seconds:.1f} s"
 
 
 def many_spellings():
     """With --ignore-case, 100,000 spellings of a marker are one, so each of them is one hit."""
     rng = random.Random(3)
     spellings = [in_any_case(b"SPDX-License-Identifier", rng) for _ in range(100_000)]
-    body = b"\0".join(spellings)
-    with open("spellings", "wb") as file:
-        file.write(header([(24, len(body), 7)]) + body)
-    assert blocks(run("spellings", spellings, "--ignore-case"))[0] == [
+    image = with_one_section(b"\0".join(spellings))
+    assert blocks(run(image, spellings, "--ignore-case"))[0] == [
         f'0x{24 + 24 * n:08x}  "{spellings[0].decode()}"  section 0 (component 7)'
         for n in range(100_000)
     ]
@@ -156,9 +132,7 @@ def many_spellings():
 def many_warnings():
     """Each of 100,000 markers gets its line, in order, and their repeats get none."""
     markers = [b"Copyright (c) %06d " % n for n in range(100_000)]
-    with open("empty", "wb") as file:
-        file.write(header([]))
-    done = run("empty", markers + markers)
+    done = run(header([]), markers + markers)
     assert blocks(done) == [[]] * 5
     assert done.stderr.splitlines() == [
         f'fw-notices: warning: the marker "{marker.decode()}" ends with a space'
@@ -168,13 +142,9 @@ def many_warnings():
 
 def notices_in(body, marker):
     """Returns the notices of an image with one section, which have to take seconds at most."""
-    with open("one", "wb") as file:
-        file.write(header([(24, len(body), 7)]) + body)
-    before = resource.getrusage(resource.RUSAGE_CHILDREN).ru_utime
-    notices = blocks(run("one", [marker], "--notices"))[0]
-    seconds = resource.getrusage(resource.RUSAGE_CHILDREN).ru_utime - before
-    assert seconds < 8, f"it took {seconds:.1f} s"
-    return notices
+    done = run(with_one_section(body), [marker], "--notices")
+    assert done.seconds < 8, f"it took {done.seconds:.1f} s"
+    return blocks(done)[0]
 
 
 def a_million_hits():
