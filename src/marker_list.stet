@@ -24,7 +24,8 @@ const no_break_space: [u8] = [0xc2, 0xa0]
 const zero_width_space: [u8] = [0xe2, 0x80, 0x8b]
 
 // Returns each marker once, in the order of the list. A marker is its line's exact bytes, spaces
-// included. Blank lines are left out, and so is a line that matches an earlier one.
+// included. Blank lines are left out, and so is a line that matches an earlier one. A list with
+// several faults is refused for the first that's tested here.
 pub fn read(list: [u8], ignore_case: Bool) -> List<[u8]> {
   // Of the lines that match each other, the first is kept, with its spelling and its place.
   claim if succeeds { result == markers_of(list, ignore_case) }
@@ -38,13 +39,7 @@ pub fn read(list: [u8], ignore_case: Bool) -> List<[u8]> {
     every marker in result { lines_of(list).has(marker) and not is_blank(marker) }
   }
 
-  claim if succeeds {
-    every j in 0..result.size {
-      every i in 0..j {
-        key_of(result[i], ignore_case) != key_of(result[j], ignore_case)
-      }
-    }
-  }
+  claim if succeeds { are_distinct(result, ignore_case) }
 
   // One byte would be found in nearly every component.
   claim if succeeds {
@@ -61,70 +56,68 @@ pub fn read(list: [u8], ignore_case: Bool) -> List<[u8]> {
     every other: BadList { other == reason or not applies(other, list) }
   }
 
-  // These lists would find nothing, and so pass for an image that has no notices.
-  if list.starts_with(utf16_le_byte_order_mark) or list.starts_with(utf16_be_byte_order_mark) {
-    fail BadList.utf16
-  }
-
-  var markers = List<[u8]>(), seen = Set<List<u8>>()
-  lines = (list.strip_prefix(utf8_byte_order_mark) else list).lines()
-  prove lines == lines_of(list)
+  if is_marked_as_utf16(list) { fail BadList.utf16 }
 
   // In UTF-16 every line ending has a NUL beside it, which shows even with no byte order mark. This
   // comes before the test for a CR, whose advice wouldn't mend such a list.
+  lines = split_lines(list)
   if lines.any(line => line.first() == 0 or line.last() == 0) { fail BadList.outer_nul }
 
+  // A repeat has the same faults as its marker, so it would only waste time to test every line.
+  markers = distinct_markers(lines, ignore_case)
+  proof markers_show_faults(list, markers, ignore_case)
+  if markers.is_empty() { fail BadList.no_markers }
+  if first_stray(markers) is some(reason) { fail reason }
+
+  // This comes last, since the other reasons say better how to mend a badly saved list.
+  if markers.any(marker => marker.size == 1) { fail BadList.single_byte }
+
+  markers
+}
+
+// Such a list would find nothing, and so pass for an image that has no notices.
+fn is_marked_as_utf16(list: [u8]) -> Bool {
+  list.starts_with(utf16_le_byte_order_mark) or list.starts_with(utf16_be_byte_order_mark)
+}
+
+fn split_lines(list: [u8]) -> List<[u8]> {
+  claim result == lines_of(list)
+
+  (list.strip_prefix(utf8_byte_order_mark) else list).lines()
+}
+
+// Leaves out each line that's blank or matches an earlier one.
+fn distinct_markers(lines: [[u8]], ignore_case: Bool) -> List<[u8]> {
+  claim result == without_repeats(lines, ignore_case)
+  claim every line in lines { is_blank(line) or is_repeat(line, result, ignore_case) }
+  claim every marker in result { lines.has(marker) and not is_blank(marker) }
+  claim are_distinct(result, ignore_case)
+
+  var markers = List<[u8]>(), seen = Set<List<u8>>()
   for number, line in lines {
     invariant markers == without_repeats(lines[..number], ignore_case)
-    invariant every i in 0..number {
-      is_blank(lines[i]) or is_repeat(lines[i], markers, ignore_case)
-    }
-
-    invariant every marker in markers {
-      lines.has(marker) and not is_blank(marker) and is_clean(marker)
-    }
-
-    invariant every i in 0..number { is_blank(lines[i]) or is_clean(lines[i]) }
-
     invariant every key: List<u8> {
       seen.has(key) == any marker in markers { key_of(marker, ignore_case) == key }
     }
 
-    invariant every j in 0..markers.size {
-      every i in 0..j {
-        key_of(markers[i], ignore_case) != key_of(markers[j], ignore_case)
-      }
-    }
-
-    key = letter_case.key(line, ignore_case)
-    prove if seen.has(key) { is_clean(line) } by { repeats_are_clean(line, markers, ignore_case) }
-    if has_only_spaces(line) or seen.has(key) { continue }
-
-    // An editor doesn't show these, so the marker would look right and find nothing.
-    if line.has('\r') { fail BadList.stray_cr }
-    if has_byte_order_mark(line) { fail BadList.stray_mark }
-    if line.has(ctrl_z) { fail BadList.stray_ctrl_z }
-
-    seen.add(key)
-    markers.push(line)
+    if has_only_spaces(line) { continue }
+    is_new = seen.add(letter_case.key(line, ignore_case))
+    if is_new { markers.push(line) }
   }
 
-  if markers.is_empty() { fail BadList.no_markers }
-  prove not applies(:no_markers, list)
-  prove not applies(:utf16, list)
-  prove not applies(:outer_nul, list)
-  prove not applies(:stray_cr, list)
-  prove every line in lines {
-    if is_blank(line) { not has_mark(line) and not line.has(0x1a) }
-  }
-
-  prove not applies(:stray_mark, list)
-  prove not applies(:stray_ctrl_z, list)
-
-  // This comes last, since the other reasons say better how to mend a badly saved list.
-  if markers.any(marker => marker.size == 1) { fail BadList.single_byte }
-  prove not applies(:single_byte, list)
   markers
+}
+
+// An editor doesn't show these characters, so their marker would look right and find nothing. The
+// first marker that has any decides.
+fn first_stray(markers: [[u8]]) -> BadList? {
+  for marker in markers {
+    if marker.has('\r') { return :stray_cr }
+    if has_byte_order_mark(marker) { return :stray_mark }
+    if marker.has(ctrl_z) { return :stray_ctrl_z }
+  }
+
+  none
 }
 
 // A space that's searched for like any other byte, though the list's author may not have seen it.
@@ -200,6 +193,14 @@ spec fn is_repeat(line: [u8], markers: [[u8]], ignore_case: Bool) -> Bool {
   any marker in markers { key_of(marker, ignore_case) == key_of(line, ignore_case) }
 }
 
+spec fn are_distinct(markers: [[u8]], ignore_case: Bool) -> Bool {
+  every j in 0..markers.size {
+    every i in 0..j {
+      key_of(markers[i], ignore_case) != key_of(markers[j], ignore_case)
+    }
+  }
+}
+
 pub spec fn markers_of(list: [u8], ignore_case: Bool) -> List<List<u8>> {
   without_repeats(lines_of(list), ignore_case)
 }
@@ -214,10 +215,6 @@ spec fn has_mark(line: [u8]) -> Bool {
   line.contains([0xef, 0xbb, 0xbf]) or line.contains([0xff, 0xfe]) or line.contains([0xfe, 0xff])
 }
 
-spec fn is_clean(line: [u8]) -> Bool {
-  not line.has('\r') and not has_mark(line) and not line.has(0x1a)
-}
-
 spec fn applies(reason: BadList, list: [u8]) -> Bool {
   match reason {
     :no_markers => every line in lines_of(list) { is_blank(line) }
@@ -230,10 +227,4 @@ spec fn applies(reason: BadList, list: [u8]) -> Bool {
     }
     :single_byte => any line in lines_of(list) { line.size == 1 and not is_blank(line) }
   }
-}
-
-// A repeat needs no tests of its own, since it differs from its marker only in letters.
-proof fn repeats_are_clean(line: [u8], markers: [[u8]], ignore_case: Bool) {
-  require is_repeat(line, markers, ignore_case), every marker in markers { is_clean(marker) }
-  claim is_clean(line)
 }

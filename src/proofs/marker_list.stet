@@ -1,8 +1,35 @@
-// What retyping a list's letters in the other case does to it, when case is ignored.
+// The lemmas about lines that differ only in the case of their letters, whether one repeats another
+// or the whole list was retyped.
 
 part of marker_list
 
-// The list is refused for the same reasons, or else has the same markers, in the same order.
+// Leaving out the blank lines and the repeats hides no reason to refuse the list, and adds none.
+proof fn markers_show_faults(list: [u8], markers: [[u8]], ignore_case: Bool) {
+  require every line in lines_of(list) { is_blank(line) or is_repeat(line, markers, ignore_case) }
+  require every marker in markers { lines_of(list).has(marker) and not is_blank(marker) }
+  claim applies(:no_markers, list) == (markers.size == 0)
+  claim applies(:stray_cr, list) == any marker in markers { marker.has('\r') }
+  claim applies(:stray_mark, list) == any marker in markers { has_mark(marker) }
+  claim applies(:stray_ctrl_z, list) == any marker in markers { marker.has(0x1a) }
+  claim applies(:single_byte, list) == any marker in markers { marker.size == 1 }
+
+  prove every line in lines_of(list) {
+    every marker in markers {
+      if key_of(marker, ignore_case) == key_of(line, ignore_case) { have_same_faults(marker, line) }
+    }
+  } by {
+    if key_of(marker, ignore_case) == key_of(line, ignore_case) {
+      retyping_keeps_line(marker, line)
+    }
+  }
+
+  prove every line in lines_of(list) {
+    if is_blank(line) { not has_mark(line) and not line.has(0x1a) }
+  }
+}
+
+// When case is ignored, a retyped list is refused for the same reasons, or else has the same
+// markers, in the same order.
 pub proof fn retyping_keeps_markers(list: [u8], retyped: [u8]) {
   require are_alike(list, retyped)
   claim every reason: BadList { applies(reason, list) == applies(reason, retyped) }
