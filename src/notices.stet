@@ -1,5 +1,7 @@
 // Gathers each component's passages into the lines of the report, as notices or as fragments.
 
+part proofs/notices
+
 import ./passages { Passage }
 import ./text_run
 
@@ -7,7 +9,8 @@ import ./text_run
 pub data Excerpt { component: u32, is_cut_before: Bool, bytes: [u8], is_cut_after: Bool }
 
 // The passages that have this excerpt, with their lowest offset, the others in order, and the sum
-// of their hits.
+// of their hits. The lowest is kept apart for speed: most lines have no other, and an empty list
+// allocates nothing. Claims see them all as one list, `offsets()`.
 pub data Line { excerpt: Excerpt, offset: Size, also_at: List<Size>, hits: Size }
 
 // Each list is in order of component, and lines are then in order of offset.
@@ -43,7 +46,7 @@ pub fn Listing.of(found: [Passage], image: [u8], shortest: Int) -> Listing {
   claim every id: u32 {
     every at: Size {
       times_given(id, at, result.notices) + times_given(id, at, result.fragments)
-        == if found.any(passage => begins_at(passage, id, at)) { 1 } else { 0 }
+        == times_owed(id, at, found)
     }
   }
 
@@ -62,21 +65,6 @@ pub fn Listing.of(found: [Passage], image: [u8], shortest: Int) -> Listing {
   var notices = lines
   notices.retain(line => line.excerpt.bytes.size >= shortest)
 
-  prove every id: u32 {
-    every at: Size {
-      times_given(id, at, notices) + times_given(id, at, fragments) == count_at(id, at, found)
-    }
-  }
-
-  prove every id: u32 {
-    every at: Size {
-      count_at(id, at, found)
-        == if found.any(passage => begins_at(passage, id, at)) { 1 } else { 0 }
-    }
-  } by {
-    begins_once(id, at, found, image)
-  }
-
   Listing { with_only_fragments: components_only_in(fragments, notices), notices, fragments }
 }
 
@@ -90,7 +78,7 @@ fn gathered(found: [Passage], image: [u8]) -> List<Line> {
   claim every line in result { is_real(line, found, image) }
   claim every id: u32 { hits_of(id, result) == passages.hits_of(id, found) }
   claim every id: u32 {
-    every at: Size { times_given(id, at, result) == count_at(id, at, found) }
+    every at: Size { times_given(id, at, result) == times_owed(id, at, found) }
   }
 
   var lines = Map<Excerpt, Line>()
@@ -115,10 +103,14 @@ fn gathered(found: [Passage], image: [u8]) -> List<Line> {
     excerpt = excerpt_of(passage, image)
     edit line =
       lines.get_or_insert(excerpt, Line { excerpt, offset: passage.start, also_at: [], hits: 0 })
+
+    // No two passages start together, so only a line that was just made has this one's offset.
+    // Asking the map whether the line is new would take a second lookup.
     if passage.start != line.offset { line.also_at.push(passage.start) }
     line.hits += passage.hits
   }
 
+  proof each_begins_once(found, image)
   lines.values()
 }
 
@@ -162,9 +154,13 @@ spec fn shows(excerpt: Excerpt, passage: Passage, image: [u8]) -> Bool {
     and excerpt.is_cut_after == text_run.starts_with_char(image[end..section.end])
 }
 
+spec fn Line.offsets(self) -> List<Size> { [@offset] + @also_at }
+
 spec fn is_real(line: Line, found: [Passage], image: [u8]) -> Bool {
-  is_at(line.offset, line.excerpt, found, image)
-    and every offset in line.also_at { is_at(offset, line.excerpt, found, image) }
+  // A line has at least one offset, so it shows some passage.
+  claim if result { is_at(line.offset, line.excerpt, found, image) }
+
+  every offset in line.offsets() { is_at(offset, line.excerpt, found, image) }
 }
 
 spec fn is_at(offset: Size, excerpt: Excerpt, found: [Passage], image: [u8]) -> Bool {
@@ -179,24 +175,16 @@ spec fn begins_at(passage: Passage, component: u32, at: Size) -> Bool {
   passage.section.component == component and passage.start == at
 }
 
-spec fn count_at(component: u32, at: Size, found: [Passage]) -> Int {
-  found.count(passage => begins_at(passage, component, at))
-}
+spec fn times_owed(component: u32, at: Size, found: [Passage]) -> Int {
+  opaque
 
-proof fn begins_once(component: u32, at: Size, found: [Passage], image: [u8]) {
-  require passages.are_apart(found),
-    every passage in found { passages.is_in_section(passage, image) }
-  claim count_at(component, at, found)
-    == if found.any(passage => begins_at(passage, component, at)) { 1 } else { 0 }
-  decreases found.size
-
-  if found.size > 0 { begins_once(component, at, found[..found.size - 1], image) }
+  if found.any(passage => begins_at(passage, component, at)) { 1 } else { 0 }
 }
 
 spec fn times_given(component: u32, at: Size, lines: [Line]) -> Int {
-  lines.sum(line => if line.excerpt.component == component { line.times_given(at) } else { 0 })
-}
-
-spec fn Line.times_given(self, at: Size) -> Int {
-  (if @offset == at { 1 } else { 0 }) + @also_at.count(other => other == at)
+  lines.sum(line => if line.excerpt.component == component {
+    line.offsets().count_of(at)
+  } else {
+    0
+  })
 }
