@@ -14,6 +14,7 @@ import ./marker_list
 import ./plain_scan { Hit }
 import ./report
 import ./section_table
+import ./summary { Summary }
 
 const exit_rejected = 1
 const exit_bad_input = 2
@@ -36,7 +37,7 @@ Options is cli.Cli {
   image as "IMAGE", markers as "MARKERS", shortest as "--shortest N"
 }
 
-fn Options.form(self) -> report.Form {
+fn Options.form(self) -> summary.Form {
   if @notices { :notices(@shortest else default_shortest) } else { :hits }
 }
 
@@ -47,12 +48,13 @@ fn complain(exit_code: u8, message: Str) -> u8 {
 
 fn rejection(reason: Str) -> Text { "fw-notices: image rejected: {reason}" }
 
-fn print_report(hits: [Hit], sections: Layout, markers: [[u8]], image: [u8], form: report.Form) {
+fn print_report(hits: [Hit], sections: Layout, markers: [[u8]], image: [u8], form: summary.Form) {
   proved require every hit in hits { hit.start < hit.end and hit.marker < markers.size }
   proved require plain_scan.are_by_offset(hits)
   proved require every section in sections.table { section.end <= image.size }
 
-  io.with_stdout(add => report.write(hits, sections, markers, image, form, add))
+  contents = Summary.of(hits, sections, image, form)
+  io.with_stdout(add => report.write(contents, sections, markers, add))
 }
 
 fn print_warnings(markers: [[u8]]) {
@@ -86,14 +88,24 @@ fn main() -> u8 {
   claim before Layout.of(image) { is_named_image(image) }
 
   // The report is of an image that passed, with the hits of scanning all of it for every marker.
-  claim before report.write(hits, sections, markers, shown, _, _) {
+  claim before Summary.of(hits, sections, shown, _) {
     any fast_scan.scan(image, sought, _, _, _) returned found {
       found == hits
         and image == shown
-        and sought == markers
-        and (any marker_list.read(_, _) returned listed { listed == markers })
+        and (any marker_list.read(_, _) returned listed { listed == sought })
         and any Layout.of(checked) returned passed {
           checked == image and identical(passed, sections)
+        }
+    }
+  }
+
+  // What's written is that summary, with the sections and the markers that its hits came from.
+  claim before report.write(contents, sections, markers, _) {
+    any Summary.of(hits, within, _, _) returned made {
+      identical(made, contents)
+        and identical(within, sections)
+        and any fast_scan.scan(_, sought, _, _, _) returned found {
+          found == hits and sought == markers
         }
     }
   }
@@ -103,7 +115,7 @@ fn main() -> u8 {
   claim before fast_scan.scan(_, _, ignore_case, _, _) { is_as_asked(ignore_case) }
 
   // The report is in the form that the command line asks for.
-  claim before report.write(_, _, _, _, form, _) {
+  claim before Summary.of(_, _, _, form) {
     any cli.read<Options>(_, _, _, _, _) returned options {
       form == if options.notices { :notices(options.shortest else 10) } else { :hits }
     }

@@ -4,101 +4,89 @@ import io
 import ./findings { Findings }
 import ./layout { Fault, Layout }
 import ./marker_list
-import ./notices { Line, Listing }
-import ./passages
-import ./plain_scan { Hit }
+import ./notices { Line }
 import ./section_table { Section }
+import ./summary { Summary }
 
-// How the credited hits are shown: each by itself, or in the passages of text around them.
-pub type Form = hits | notices(shortest: Int)
+// Passes the report to `add`, a line at a time. The sections and the markers are only there to be
+// named.
+pub fn write(contents: Summary, sections: Layout, markers: [[u8]], add: fn([u8]) fails io.Error) {
+  proved require can_name(contents.found, markers.size)
 
-// Passes the report to `add`, a line at a time.
-pub fn write(
-  hits: [Hit],
-  sections: Layout,
-  markers: [[u8]],
-  image: [u8],
-  form: Form,
-  add: fn([u8]) fails io.Error,
-) {
-  proved require every hit in hits { hit.start < hit.end and hit.marker < markers.size }
-  proved require plain_scan.are_by_offset(hits)
-  proved require every section in sections.table { section.end <= image.size }
-
-  // Every hit is classed, and the counts are of all the credited ones, for the whole table.
-  claim before Findings.of(classed, within) { classed == hits and identical(within, sections) }
-  claim before findings.count_by_component(credited, table) {
-    table == sections.table and any Findings.of(_, _) returned all { credited == all.credited }
-  }
-
-  claim before findings.without_notice(judged) {
-    any findings.count_by_component(_, _) returned counted { identical(judged, counted) }
-  }
-
-  claim if succeeds { findings.without_notice called }
-
-  // Passages are listed just when they're asked for, and are those of all the credited hits.
-  claim (Listing.of called) == (form is :notices(_))
-  claim before passages.around_all(credited, bytes) {
-    bytes == image and any Findings.of(_, _) returned all { credited == all.credited }
-  }
-
-  claim before Listing.of(listed, bytes, shortest) {
-    bytes == image
-      and form == :notices(shortest)
-      and any passages.around_all(_, _) returned all { listed == all }
-  }
-
-  // A component's hits under notices and fragments add up to its count.
-  claim after findings.count_by_component(_, _) returned counted {
-    every Listing.of(_, _, _) returned listed {
-      every id, count in counted {
-        notices.hits_of(id, listed.notices) + notices.hits_of(id, listed.fragments) == count
-      }
-    }
-  }
-
-  found = Findings.of(hits, sections)
   names = markers.map(marker => quoted(marker))
-  listing: Listing? = match form {
-    :hits => none
-    :notices(shortest) => Listing.of(passages.around_all(found.credited, image), image, shortest)
-  }
-
-  if listing is some(listed) {
-    add("Notices: {listed.notices.size}\n")
-    for line in listed.notices { add(passage_line(line)) }
-    add("\nFragments, too short to trust: {listed.fragments.size}\n")
-    for line in listed.fragments { add(passage_line(line)) }
+  var page = Page {}
+  if contents.listing is some(listing) {
+    page.block("Notices", listing.notices, add, line => passage_line(line))
+    page.block("Fragments, too short to trust", listing.fragments, add, line => passage_line(line))
+    page.common_blocks(contents, sections, names, add)
+    page.block(
+      "Components with only fragments",
+      listing.with_only_fragments,
+      add,
+      id => id_line(id),
+    )
   } else {
-    add("Hits: {found.credited.size}\n")
-    for credit in found.credited {
-      add("  {address(credit.hit.start)}  {names[credit.hit.marker]}  {label(credit.section)}\n")
-    }
-  }
+    page.block("Hits", contents.found.credited, add, credit => {
+      "  {address(credit.hit.start)}  {names[credit.hit.marker]}  {label(credit.section)}\n"
+    })
 
-  add("\nStraddling a section boundary, counted for no component: {found.straddling.size}\n")
-  for hit in found.straddling {
-    touched = sections.touching(hit.start, hit.end).map(section => label(section)).join(", ")
-    add("  {address(hit.start)}  {names[hit.marker]}  {touched}\n")
-  }
-
-  add("\nOutside every section, counted for no component: {found.outside.size}\n")
-  for hit in found.outside { add("  {address(hit.start)}  {names[hit.marker]}\n") }
-
-  counts = findings.count_by_component(found.credited, sections.table)
-  add("\nComponents: {counts.size}\n")
-  for id, count in counts { add("  component {id}: {hit_count(count)}\n") }
-
-  missing = findings.without_notice(counts)
-  add("\nComponents with no notice: {missing.size}\n")
-  for id in missing { add("  component {id}\n") }
-
-  if listing is some(listed) {
-    add("\nComponents with only fragments: {listed.with_only_fragments.size}\n")
-    for id in listed.with_only_fragments { add("  component {id}\n") }
+    page.common_blocks(contents, sections, names, add)
   }
 }
+
+// A report that's being written.
+type Page { has_blocks: Bool = false }
+
+// Writes a heading with the number of items, and then a line for each. A blank line goes between
+// two blocks.
+fn Page.block<T>(
+  edit self,
+  heading: Str,
+  items: [T],
+  add: fn([u8]) fails io.Error,
+  line_for: fn(T) -> Text,
+) {
+  if @has_blocks { add("\n") }
+  @has_blocks = true
+  add("{heading}: {items.size}\n")
+  for item in items { add(line_for(item)) }
+}
+
+// Writes the four blocks that both forms of the report have.
+fn Page.common_blocks(
+  edit self,
+  contents: Summary,
+  sections: Layout,
+  names: [Text],
+  add: fn([u8]) fails io.Error,
+) {
+  proved require can_name(contents.found, names.size)
+
+  Summary { found, counts, without_notice, .. } = contents
+  @block("Straddling a section boundary, counted for no component", found.straddling, add, hit => {
+    touched = sections.touching(hit.start, hit.end).map(section => label(section)).join(", ")
+    "  {address(hit.start)}  {names[hit.marker]}  {touched}\n"
+  })
+
+  @block("Outside every section, counted for no component", found.outside, add, hit => {
+    "  {address(hit.start)}  {names[hit.marker]}\n"
+  })
+
+  @block("Components", counts.entry_list(), add, count => {
+    "  component {count.key}: {hit_count(count.value)}\n"
+  })
+
+  @block("Components with no notice", without_notice, add, id => id_line(id))
+}
+
+// Whether each hit's marker is in the list, and a straddling hit has bytes to find its sections by.
+pub spec fn can_name(found: Findings, marker_count: Int) -> Bool {
+  (every credit in found.credited { credit.hit.marker < marker_count })
+    and (every hit in found.straddling { hit.marker < marker_count and hit.start < hit.end })
+    and every hit in found.outside { hit.marker < marker_count }
+}
+
+fn id_line(id: u32) -> Text { "  component {id}\n" }
 
 fn passage_line(line: Line) -> Text {
   Line { excerpt, offset, also_at, hits } = line
