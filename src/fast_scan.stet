@@ -50,6 +50,10 @@ inline fn Searcher.find(self, text: [u8], from: Size) -> multi_search.Match? {
 }
 
 // `sections` only says what may be skipped, so the hits are the same whatever it holds.
+//
+// The searcher holds `markers` and `ignore_case` too. They're passed beside it because a function
+// can only claim to be the `same as` plain_scan.scan, and name that one's loop in its invariants,
+// if it begins with the same parameters.
 pub fn scan(
   image: [u8],
   markers: [[u8]],

@@ -12,7 +12,7 @@ pub fn scan(image: [u8], markers: [[u8]], ignore_case: Bool) -> List<Hit> {
     is_real(hit, image, markers, ignore_case) and hit.start < image.size
   }
 
-  claim has_all_before(image.size, result, image, markers, ignore_case)
+  claim has_all(result, image, markers, ignore_case)
   claim are_in_order(result)
 
   var hits = List<Hit>()
@@ -71,14 +71,8 @@ pub spec fn is_real(hit: Hit, image: [u8], markers: [[u8]], ignore_case: Bool) -
     and hit.end == hit.start + markers[hit.marker].size
 }
 
-pub spec fn has_all_before(
-  end: Int,
-  hits: [Hit],
-  image: [u8],
-  markers: [[u8]],
-  ignore_case: Bool,
-) -> Bool {
-  every start in 0..end {
+spec fn has_all(hits: [Hit], image: [u8], markers: [[u8]], ignore_case: Bool) -> Bool {
+  every start in 0..image.size {
     every index in 0..markers.size {
       if matches_at(image, markers[index], start, ignore_case) {
         any hit in hits { hit.start == start and hit.marker == index }
@@ -88,13 +82,14 @@ pub spec fn has_all_before(
 }
 
 // The order is strict, so no hit is there twice.
-pub spec fn are_in_order(hits: [Hit]) -> Bool {
+spec fn are_in_order(hits: [Hit]) -> Bool {
   every j in 0..hits.size {
-    every i in 0..j {
-      hits[i].start < hits[j].start
-        or (hits[i].start == hits[j].start and hits[i].marker < hits[j].marker)
-    }
+    every i in 0..j { comes_before(hits[i], hits[j]) }
   }
+}
+
+spec fn comes_before(a: Hit, b: Hit) -> Bool {
+  a.start < b.start or (a.start == b.start and a.marker < b.marker)
 }
 
 pub spec fn are_by_offset(hits: [Hit]) -> Bool {
@@ -110,9 +105,5 @@ pub proof fn retyping_keeps_hits(image: [u8], markers: [[u8]], retyped: [[u8]]) 
 
   hits = scan(image, markers, true)
   others = scan(image, retyped, true)
-  same_members_sorted(
-    hits,
-    others,
-    (a, b) => a.start < b.start or (a.start == b.start and a.marker < b.marker),
-  )
+  same_members_sorted(hits, others, (a, b) => comes_before(a, b))
 }

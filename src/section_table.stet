@@ -5,8 +5,6 @@
 //             component's id
 //   the rest  the sections' bytes, in any order, with any padding between them
 
-must not panic
-
 const magic = "FWIM"
 const version = 1
 const header_size = 12
