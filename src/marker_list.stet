@@ -101,8 +101,10 @@ fn distinct_markers(lines: [[u8]], ignore_case: Bool) -> List<[u8]> {
     }
 
     if has_only_spaces(line) { continue }
-    is_new = seen.add(letter_case.key(line, ignore_case))
-    if is_new { markers.push(line) }
+    key = letter_case.key(line, ignore_case)
+    if seen.has(key) { continue }
+    seen.add(key)
+    markers.push(line)
   }
 
   markers
