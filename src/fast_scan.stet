@@ -82,6 +82,7 @@ pub fn scan(
 
     // No hit has a byte in the skipped part, so none is cut off by stopping there.
     while searcher.find(image[..skip.start], at) is some(longest) {
+      // The search never enters the skipped part.
       invariant at <= skip.start
       invariant hits == plain_scan.scan.after(at).hits
       invariant are_prefixes(prefixes, markers, ignore_case)

@@ -60,6 +60,7 @@ fn joined_up(alone: [Passage]) -> List<Passage> {
 
   var found = List<Passage>()
   for index, next in alone {
+    // The passages so far are the answer for the hits so far.
     invariant are_apart(found) and are_unions(found, alone, index)
 
     // A hit that begins or ends inside a character has no text on that side. So a later hit's text
